@@ -1,0 +1,22 @@
+# Notes
+
+## Open questions about the spec
+- **How little is "too little", and how close is "closely balanced"?** For now, a square needs 2
+  observations, and 70% of its observations have to agree. A script can change both numbers, but
+  never so that an unseen square or a tie is decided.
+- **Does a position include a heading?** For now it doesn't. Robots have a compass, so a correction
+  slides a local map and never turns it.
+- **How does a robot discover that it was misplaced?** For now the script says when, and the
+  simulator or the script supplies the right position. Robots don't match scans themselves.
+- **What survives a crash?** For now, a robot keeps its own local maps, where it thinks it is, and
+  the number of the latest correction that it has heard for each map. It loses its peers' maps.
+
+## Rules that must always hold
+1. An observation counts exactly once, however many robots relay it and however often.
+2. Correcting a local map's position takes all of its evidence off the old squares and puts it on
+   the new ones. No other map's evidence moves.
+3. Evidence that a robot has retracted never comes back, even if an old message arrives after a crash.
+4. A square with too little evidence, or closely balanced evidence, is always shown as uncertain.
+5. No crash and no message loses or changes a robot's own observations.
+6. Robots that can reach each other for long enough end up with the same scores, whatever the radio
+   lost, repeated or reordered before.
