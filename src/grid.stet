@@ -1,0 +1,19 @@
+// Squares of the floor. x grows to the east and y to the south.
+
+pub data Square { x: Int, y: Int }
+
+// The way from one square to another. It has its own type so that a place in a local map can't be
+// mistaken for a place on the floor.
+pub data Offset { east: Int = 0, south: Int = 0 }
+
+pub Square is Shown {
+  fn text(self) -> Text { "({@x}, {@y})" }
+}
+
+pub fn Square.plus(self, offset: Offset) -> Square {
+  Square { x: @x + offset.east, y: @y + offset.south }
+}
+
+pub fn Offset.plus(self, other: Offset) -> Offset {
+  Offset { east: @east + other.east, south: @south + other.south }
+}

@@ -1,0 +1,62 @@
+// A local map is a few of one robot's observations, and the position that they're measured from.
+//
+// Robots exchange these and never their scores, so an observation keeps its identity however far it
+// travels. Only a map's author changes it, by adding observations or by correcting its position.
+import ./evidence { Reading }
+import ./grid { Offset, Square }
+
+// Each robot numbers its maps from 1.
+pub data MapId { author: Text, number: Int }
+
+pub data Observation { offset: Offset, reading: Reading }
+
+pub data LocalMap {
+  id: MapId,
+  position: Square,
+  corrections: Size = 0,
+  observations: List<Observation> = [],
+}
+
+// Says which of two copies of a map is the later one. Neither count ever goes down, and every
+// change raises one of them, so no clock is needed.
+pub data Version { corrections: Size, observations: Size }
+
+pub Version is Ordered
+
+pub MapId is Shown {
+  fn text(self) -> Text { "{@author}/{@number}" }
+}
+
+pub fn LocalMap.version(self) -> Version {
+  Version { corrections: @corrections, observations: @observations.size }
+}
+
+pub fn LocalMap.extended(self, scan: [Observation]) -> LocalMap {
+  claim scan.is_empty() or result.version() > @version()
+
+  LocalMap { ..self, observations: @observations + scan }
+}
+
+pub fn LocalMap.corrected(self, position: Square) -> LocalMap {
+  claim result.version() > @version()
+
+  LocalMap { ..self, position, corrections: @corrections + 1 }
+}
+
+// How many of the observations give this reading for this square, if their map is at `position`.
+pub spec fn votes_from(
+  observations: [Observation],
+  position: Square,
+  square: Square,
+  reading: Reading,
+) -> Int {
+  observations.count(
+    seen => seen.reading == reading
+      and position.x + seen.offset.east == square.x
+      and position.y + seen.offset.south == square.y
+  )
+}
+
+pub spec fn LocalMap.votes(self, square: Square, reading: Reading) -> Int {
+  votes_from(@observations, @position, square, reading)
+}
