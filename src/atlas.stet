@@ -1,0 +1,97 @@
+// An atlas is all that one robot knows of the floor: the latest copy that it has of each local map.
+//
+// It keeps no running scores. They're added up from the maps when they're wanted, so there's
+// nothing for an echo to add to, and nothing for a correction to leave behind.
+import ./evidence { Reading, Tally }
+import ./grid { Square }
+import ./local_map { LocalMap, MapId, votes_from }
+
+pub type Atlas { pub readonly maps: Map<MapId, Frozen<LocalMap>> = Map() }
+  // No local map is held twice, since each is filed under its own id.
+  claim every id, map in @maps { map.id == id }
+
+pub fn Atlas.new() -> Atlas { Atlas {} }
+
+// How many observations in all the maps give this reading for this square.
+pub spec fn Atlas.votes(self, square: Square, reading: Reading) -> Int {
+  @maps.values().sum(map => map.value.votes(square, reading))
+}
+
+pub fn Atlas.is_news(self, map: LocalMap) -> Bool {
+  held = @maps.get(map.id) else return true
+  map.version() > held.value.version()
+}
+
+// Keeps the map in place of any earlier copy, and returns whether it was news.
+pub fn Atlas.merge(edit self, map: Frozen<LocalMap>) -> Bool {
+  claim result == (old self).is_news(map.value)
+  claim if result { @maps.get(map.id) == map } else { identical(self, old self) }
+  claim every other: MapId {
+    other == map.id or @maps.get(other) == (old @maps).get(other)
+  }
+
+  // Hearing the same copy again will change nothing.
+  claim not @is_news(map.value)
+
+  // On every square, all of the earlier copy's evidence goes, and the new copy's counts once.
+  claim if result {
+    every square: Square, reading: Reading {
+      replaced = if (old @maps).get(map.id) is some(held) {
+        held.value.votes(square, reading)
+      } else {
+        0
+      }
+
+      @votes(square, reading)
+        == (old self).votes(square, reading) - replaced + map.value.votes(square, reading)
+    }
+  }
+
+  if not @is_news(map.value) { return false }
+  @maps[map.id] = map
+  true
+}
+
+// The evidence for each square that has any.
+pub data Tallies { by_square: Map<Square, Tally> = Map() }
+
+pub fn Tallies.at(self, square: Square) -> Tally { @by_square.get(square) else Tally {} }
+
+fn Tallies.add(edit self, map: LocalMap) {
+  claim every square: Square {
+    @at(square).blocked == (old self).at(square).blocked + map.votes(square, :blocked)
+      and @at(square).free == (old self).at(square).free + map.votes(square, :free)
+  }
+
+  for done, seen in map.observations {
+    invariant every square: Square {
+      before = (old self).at(square)
+      added = map.observations[..done]
+      @at(square).blocked == before.blocked + votes_from(added, map.position, square, :blocked)
+        and @at(square).free == before.free + votes_from(added, map.position, square, :free)
+    }
+
+    @by_square.get_or_insert(map.position.plus(seen.offset), Tally {}).add(seen.reading)
+  }
+}
+
+pub fn Atlas.tallies(self) -> Tallies {
+  // Each observation is counted exactly once, on the square where its map now puts it.
+  claim every square: Square {
+    result.at(square).blocked == @votes(square, :blocked)
+      and result.at(square).free == @votes(square, :free)
+  }
+
+  var tallies = Tallies {}
+  maps = @maps.values()
+  for done, map in maps {
+    invariant every square: Square {
+      tallies.at(square).blocked == maps[..done].sum(added => added.value.votes(square, :blocked))
+        and tallies.at(square).free == maps[..done].sum(added => added.value.votes(square, :free))
+    }
+
+    tallies.add(map.value)
+  }
+
+  tallies
+}
