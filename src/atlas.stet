@@ -6,9 +6,20 @@ import ./evidence { Reading, Tally }
 import ./grid { Square }
 import ./local_map { LocalMap, MapId, votes_from }
 
-pub type Atlas { pub readonly maps: Map<MapId, Frozen<LocalMap>> = Map() }
+pub type Atlas {
+  pub readonly maps: Map<MapId, Frozen<LocalMap>> = Map(),
+  // The latest correction heard for each map. This outlasts a crash even if the map doesn't, or a
+  // late message could put retracted evidence back.
+  corrections_heard: Map<MapId, Size> = Map(),
+}
   // No local map is held twice, since each is filed under its own id.
   claim every id, map in @maps { map.id == id }
+
+  // No map is held at a position that's known to be retracted, and no correction is forgotten.
+  claim every id, map in @maps { map.corrections == @latest_correction(id) }
+  claim every method {
+    every id: MapId { @latest_correction(id) >= (old self).latest_correction(id) }
+  }
 
 pub fn Atlas.new() -> Atlas { Atlas {} }
 
@@ -17,7 +28,14 @@ pub spec fn Atlas.votes(self, square: Square, reading: Reading) -> Int {
   @maps.values().sum(map => map.value.votes(square, reading))
 }
 
+pub fn Atlas.latest_correction(self, id: MapId) -> Size { @corrections_heard.get(id) else 0 }
+
 pub fn Atlas.is_news(self, map: LocalMap) -> Bool {
+  // A new correction is always taken, and a copy from before a known one never is.
+  claim if map.corrections > @latest_correction(map.id) { result }
+  claim if map.corrections < @latest_correction(map.id) { not result }
+
+  if map.corrections < @latest_correction(map.id) { return false }
   held = @maps.get(map.id) else return true
   map.version() > held.value.version()
 }
@@ -48,8 +66,17 @@ pub fn Atlas.merge(edit self, map: Frozen<LocalMap>) -> Bool {
   }
 
   if not @is_news(map.value) { return false }
+  @corrections_heard[map.id] = map.corrections
   @maps[map.id] = map
   true
+}
+
+pub fn Atlas.keep_only(edit self, author: Str) {
+  claim every id: MapId {
+    @maps.get(id) == if id.author == author { (old @maps).get(id) } else { none }
+  }
+
+  @maps.retain((id, _) => id.author == author)
 }
 
 // The evidence for each square that has any.

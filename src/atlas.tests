@@ -40,3 +40,14 @@ test "the latest copy wins, in any order and with any repeats" {
   (a, b, c) = (each(0..4), each(0..4), each(0..4))
   expect atlas_of([copies[a], copies[b], copies[c]]).walls() == walls[max(a, max(b, c))]
 }
+
+test "a dropped map can be learned again, but not at its retracted position" {
+  moved = sighting("ada").corrected(column(2))
+  var atlas = atlas_of([sighting("bob"), moved])
+  atlas.keep_only("bob")
+  expect atlas.walls() == [0, 1, 0, 0]
+
+  expect not atlas.merge(Frozen.of(sighting("ada")))
+  expect atlas.merge(Frozen.of(moved))
+  expect atlas.walls() == [0, 1, 0, 1]
+}
