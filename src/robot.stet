@@ -1,0 +1,92 @@
+// The rules that each robot follows. Nothing here can see the maze, or where the robot really is.
+import ./atlas { Atlas }
+import ./evidence { Reading }
+import ./grid { Offset, Square }
+import ./local_map { LocalMap, MapId, Observation, votes_from }
+
+// A local map takes no more scans once it has this many observations, which keeps messages small.
+const full_map_size = 72
+
+pub type Robot {
+  pub readonly name: Text,
+  pub readonly atlas: Atlas,
+  // Its own maps are numbered from 1 to this, and it records in the last.
+  pub readonly map_count: Int = 0,
+  // It only knows where it is within that map, so correcting the map corrects the robot too.
+  traveled: Offset = Offset {},
+}
+  // A map's number is never used again.
+  claim every id, _ in @atlas.maps { id.author != @name or id.number <= @map_count }
+
+  // Only recording a scan changes the robot's own observations.
+  claim every pub method except [record] {
+    @name == old @name and every number: Int {
+      @own_observations(number) == (old self).own_observations(number)
+    }
+  }
+
+pub spec fn Robot.own_observations(self, number: Int) -> [Observation] {
+  if @atlas.maps.get(@own_id(number)) is some(map) { map.observations } else { [] }
+}
+
+pub fn Robot.new(name: Str, start: Square) -> Robot {
+  var robot = Robot { name, atlas: Atlas() }
+  robot.begin_map(start)
+  robot
+}
+
+pub fn Robot.own_id(self, number: Int) -> MapId { MapId { author: @name, number } }
+
+fn Robot.current_map(self) -> Frozen<LocalMap> {
+  @atlas.maps.get(@own_id(@map_count)) else panic("a robot always holds its own maps")
+}
+
+pub fn Robot.believed_position(self) -> Square { @current_map().position.plus(@traveled) }
+
+fn Robot.begin_map(edit self, position: Square) {
+  @map_count += 1
+  @traveled = Offset {}
+  _ = @atlas.merge(Frozen.of(LocalMap { id: @own_id(@map_count), position }))
+}
+
+pub fn Robot.travel(edit self, step: Offset) { @traveled = @traveled.plus(step) }
+
+// The robot may have been moved, and can't tell how far. It begins a new map, so that a correction
+// won't drag along what it saw before.
+pub fn Robot.lose_track(edit self) { @begin_map(@believed_position()) }
+
+// Adds a scan, whose offsets are from the robot.
+pub fn Robot.record(edit self, scan: [Observation]) {
+  // The scan goes once on the end of one map, and all that was recorded before stays.
+  claim every number: Int {
+    added = if number == @map_count { shifted(scan, @traveled) } else { [] }
+    @own_observations(number) == (old self).own_observations(number) + added
+  }
+
+  if @current_map().observations.size >= full_map_size { @begin_map(@believed_position()) }
+  _ = @atlas.merge(Frozen.of(@current_map().value.extended(shifted(scan, @traveled))))
+}
+
+fn shifted(scan: [Observation], offset: Offset) -> List<Observation> {
+  scan.map(seen => Observation { ..seen, offset: seen.offset.plus(offset) })
+}
+
+// Moves one of the robot's own maps. Returns false if it has no map with that number.
+pub fn Robot.correct(edit self, number: Int, position: Square) -> Bool {
+  claim result == (old @atlas).maps.has(@own_id(number))
+
+  // All of the map's evidence leaves the old squares for the new ones, and nothing else moves.
+  claim if (old @atlas).maps.get(@own_id(number)) is some(misplaced) {
+    every square: Square, reading: Reading {
+      retracted = votes_from(misplaced.observations, misplaced.position, square, reading)
+      added = votes_from(misplaced.observations, position, square, reading)
+      @atlas.votes(square, reading) == (old @atlas).votes(square, reading) - retracted + added
+    }
+  }
+
+  map = @atlas.maps.get(@own_id(number)) else return false
+  @atlas.merge(Frozen.of(map.value.corrected(position)))
+}
+
+// The robot's own maps are in flash memory, but its peers' are lost with the power.
+pub fn Robot.crash(edit self) { @atlas.keep_only(@name) }
