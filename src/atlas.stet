@@ -4,7 +4,7 @@
 // nothing for an echo to add to, and nothing for a correction to leave behind.
 import ./evidence { Reading, Tally }
 import ./grid { Square }
-import ./local_map { LocalMap, MapId, votes_from }
+import ./local_map { LocalMap, MapId, Version, votes_from }
 
 pub type Atlas {
   pub readonly maps: Map<MapId, Frozen<LocalMap>> = Map(),
@@ -77,6 +77,24 @@ pub fn Atlas.keep_only(edit self, author: Str) {
   }
 
   @maps.retain((id, _) => id.author == author)
+}
+
+// Which version of each map an atlas holds.
+pub data Summary { versions: Map<MapId, Version> }
+
+pub fn Atlas.summary(self) -> Summary {
+  claim every id: MapId {
+    result.versions.get(id) == @maps.get(id).map(map => map.value.version())
+  }
+
+  var versions = Map<MapId, Version>()
+  for id, map in @maps { versions[id] = map.value.version() }
+  Summary { versions }
+}
+
+pub fn Summary.lacks(self, map: LocalMap) -> Bool {
+  version = @versions.get(map.id) else return true
+  version < map.version()
 }
 
 // The evidence for each square that has any.

@@ -1,11 +1,17 @@
 // The rules that each robot follows. Nothing here can see the maze, or where the robot really is.
-import ./atlas { Atlas }
+//
+// A robot keeps announcing which maps it has, and whoever hears it answers with those that it
+// lacks.
+// So nothing needs acknowledging: the next announcement makes up for a lost message or a crash.
+import ./atlas { Atlas, Summary }
 import ./evidence { Reading }
 import ./grid { Offset, Square }
 import ./local_map { LocalMap, MapId, Observation, votes_from }
 
 // A local map takes no more scans once it has this many observations, which keeps messages small.
 const full_map_size = 72
+
+pub type Message = summary(Frozen<Summary>) | map(Frozen<LocalMap>)
 
 pub type Robot {
   pub readonly name: Text,
@@ -90,3 +96,39 @@ pub fn Robot.correct(edit self, number: Int, position: Square) -> Bool {
 
 // The robot's own maps are in flash memory, but its peers' are lost with the power.
 pub fn Robot.crash(edit self) { @atlas.keep_only(@name) }
+
+pub fn Robot.announcement(self) -> Message { :summary(Frozen.of(@atlas.summary())) }
+
+// Returns the maps to send back.
+pub fn Robot.receive(edit self, message: Message) -> List<Frozen<LocalMap>> {
+  // A robot's own map changes nothing when a peer repeats it.
+  claim if message is :map(map) and map.id.author == @name { identical(self, old self) }
+
+  // A peer's map is kept if it's news, and otherwise changes nothing.
+  claim if message is :map(map) and map.id.author != @name {
+    if (old @atlas).is_news(map.value) {
+      @atlas.maps.get(map.id) == map
+    } else {
+      identical(self, old self)
+    }
+  }
+
+  match message {
+    :summary(summary) => @answer(summary.value)
+    :map(map) => {
+      if map.id.author != @name { _ = @atlas.merge(map) }
+      []
+    }
+  }
+}
+
+fn Robot.answer(self, summary: Summary) -> List<Frozen<LocalMap>> {
+  @atlas.maps.values().filter(map => summary.lacks(map.value))
+}
+
+// One answer has every map that would be news to the robot that asked.
+pub proof fn answer_is_complete(asker: Robot, peer: Robot) {
+  claim every map in peer.atlas.maps.values() {
+    if asker.atlas.is_news(map.value) { peer.answer(asker.atlas.summary()).has(map) }
+  }
+}
