@@ -17,3 +17,8 @@ pub fn Square.plus(self, offset: Offset) -> Square {
 pub fn Offset.plus(self, other: Offset) -> Offset {
   Offset { east: @east + other.east, south: @south + other.south }
 }
+
+// How many steps apart two squares would be if there were no walls.
+pub fn Square.distance_to(self, other: Square) -> Int {
+  (@x - other.x).abs() + (@y - other.y).abs()
+}
