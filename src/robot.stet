@@ -77,9 +77,11 @@ fn shifted(scan: [Observation], offset: Offset) -> List<Observation> {
   scan.map(seen => Observation { ..seen, offset: seen.offset.plus(offset) })
 }
 
-// Moves one of the robot's own maps. Returns false if it has no map with that number.
-pub fn Robot.correct(edit self, number: Int, position: Square) -> Bool {
-  claim result == (old @atlas).maps.has(@own_id(number))
+pub data Correction { id: MapId, from: Square, to: Square }
+
+// Moves one of the robot's own maps. Returns none if it has no map with that number.
+pub fn Robot.correct(edit self, number: Int, position: Square) -> Correction? {
+  claim (result is not none) == (old @atlas).maps.has(@own_id(number))
 
   // All of the map's evidence leaves the old squares for the new ones, and nothing else moves.
   claim if (old @atlas).maps.get(@own_id(number)) is some(misplaced) {
@@ -90,8 +92,9 @@ pub fn Robot.correct(edit self, number: Int, position: Square) -> Bool {
     }
   }
 
-  map = @atlas.maps.get(@own_id(number)) else return false
-  @atlas.merge(Frozen.of(map.value.corrected(position)))
+  map = try @atlas.maps.get(@own_id(number))
+  _ = @atlas.merge(Frozen.of(map.value.corrected(position)))
+  Correction { id: map.id, from: map.position, to: position }
 }
 
 // The robot's own maps are in flash memory, but its peers' are lost with the power.

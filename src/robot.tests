@@ -32,6 +32,7 @@ test "a correction moves the robot and what it saw while lost, but not what it s
   expect ada.walls() == [0, 1, 1, 0, 0]
 
   expect ada.correct(2, column(2))
+    == Correction { id: ada.own_id(2), from: column(0), to: column(2) }
   expect ada.walls() == [0, 1, 0, 0, 1]
   expect ada.believed_position() == column(3)
 
@@ -41,7 +42,7 @@ test "a correction moves the robot and what it saw while lost, but not what it s
 
 test "a map that doesn't exist can't be corrected" {
   var ada = Robot("ada", column(0))
-  expect not ada.correct(each(-1, 0, 2), column(1))
+  expect ada.correct(each(-1, 0, 2), column(1)) is none
 }
 
 // Announces to a peer, and takes in its answer. Returns how many maps that had.
@@ -133,7 +134,7 @@ fn check_against_model(steps: [Step]) {
         robots[who].lose_track()
         models[who].own.push(Snapshot { x: models[who].x })
       }
-      :correct(who, index, x) => if robots[who].correct(index + 1, column(x)) {
+      :correct(who, index, x) => if robots[who].correct(index + 1, column(x)) is not none {
         models[who].correct(index, x, time)
       } else {
         expect index >= models[who].own.size
