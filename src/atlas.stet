@@ -79,13 +79,15 @@ pub fn Atlas.keep_only(edit self, author: Str) {
   @maps.retain((id, _) => id.author == author)
 }
 
+pub fn Atlas.version_of(self, id: MapId) -> Version? {
+  @maps.get(id).map(map => map.value.version())
+}
+
 // Which version of each map an atlas holds.
 pub data Summary { versions: Map<MapId, Version> }
 
 pub fn Atlas.summary(self) -> Summary {
-  claim every id: MapId {
-    result.versions.get(id) == @maps.get(id).map(map => map.value.version())
-  }
+  claim every id: MapId { result.versions.get(id) == @version_of(id) }
 
   var versions = Map<MapId, Version>()
   for id, map in @maps { versions[id] = map.value.version() }

@@ -1,6 +1,7 @@
 // The simulated network, which loses, delays, reorders and duplicates messages.
 import random { Rng }
 import ./chance { Percent, happens }
+import ./local_map { LocalMap }
 import ./robot { Message }
 
 pub data Packet { sender: Text, receiver: Text, message: Message }
@@ -18,7 +19,7 @@ pub type Radio {
   pub readonly now: Size = 0,
   arrivals: Map<Int, List<Packet>> = Map(),  // By tick.
   cut_links: Set<(Text, Text)> = Set(),
-  sent_maps: Map<(Text, Text), List<Message>> = Map(),  // By sender and receiver.
+  sent_maps: Map<(Text, Text), List<Frozen<LocalMap>>> = Map(),  // By sender and receiver.
 }
 
 pub fn Radio.new(seed: Int) -> Radio { Radio { rng: chance.for_radio(seed) } }
@@ -32,8 +33,8 @@ pub fn Radio.cut(edit self, a: Str, b: Str) { @cut_links.add(link(a, b)) }
 pub fn Radio.join(edit self, a: Str, b: Str) { _ = @cut_links.swap_remove(link(a, b)) }
 
 pub fn Radio.send(edit self, packet: Packet, distance: Int) {
-  if packet.message is :map(_) {
-    @sent_maps.get_or_insert((packet.sender, packet.receiver), []).push(packet.message)
+  if packet.message is :map(map) {
+    @sent_maps.get_or_insert((packet.sender, packet.receiver), []).push(map)
   }
 
   if @conditions.range is some(range) and distance > range { return }
@@ -57,7 +58,7 @@ pub fn Radio.tick(edit self) -> List<Packet> {
 
 // Every map that one robot has sent another, even those that were lost. The oldest comes last,
 // where it could do the most harm.
-pub fn Radio.recording(self, sender: Str, receiver: Str) -> List<Message> {
+pub fn Radio.recording(self, sender: Str, receiver: Str) -> List<Frozen<LocalMap>> {
   sent = @sent_maps.get((sender, receiver)) else return []
   sent.reversed()
 }

@@ -1,5 +1,5 @@
 import ./grid { Square }
-import ./local_map { LocalMap, MapId }
+import ./local_map { MapId }
 
 fn numbered(number: Int) -> Packet {
   map = LocalMap { id: MapId { author: "ada", number }, position: Square { x: 0, y: 0 } }
@@ -46,8 +46,7 @@ test "a cut link carries nothing until it's joined, whichever end is named first
   var radio = Radio(1)
   radio.cut("bob", "ada")
   expect radio.try_out().is_empty()
-  expect radio.recording("ada", "bob")
-    == in_order.reversed().map(number => numbered(number).message)
+  expect radio.recording("ada", "bob").map(map => map.id.number) == in_order.reversed()
   expect radio.recording("bob", "ada").is_empty()
 
   radio.join("ada", "bob")
