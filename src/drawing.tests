@@ -1,0 +1,49 @@
+import ./body { Leg }
+import ./maze { Maze }
+
+fn corridor(length: Size) -> World {
+  var maze = Maze {}
+  for symbol in ["#", ".", "#"] { maze.add_row("#{symbol.repeat(length)}#") }
+  var world = World(maze, 1)
+  world.add_robot("ada", Square { x: 1, y: 1 })
+  world
+}
+
+test "squares that were seen once, or never, are uncertain, even under the robot" {
+  var world = corridor(4)
+  expect draw(world, Thresholds {})[3] == "1 ██·a· · · ██    ░░░a░░░░░░░░"
+
+  world.body("ada").extend_route([Leg { move: :look, times: 2 }, Leg { move: :east, times: 1 }])
+  world.finish_routes()
+  expect draw(world, Thresholds {}) == [
+    "  the real maze   ada",
+    "  0         5     0         5",
+    "0 ████████████    ██████░░░░░░",
+    "1 ██· ·a· · ██    ██· ·a░░░░░░",
+    "2 ████████████    ██████░░░░░░",
+  ]
+}
+
+test "evidence that's misplaced outside the maze is drawn" {
+  var world = corridor(4)
+  world.body("ada").extend_route([Leg { move: :look, times: 2 }])
+  world.finish_routes()
+  _ = world.correct("ada", 1, Square { x: 0, y: 0 })
+  world.crash("ada")
+  expect draw(world, Thresholds {}) == [
+    "   the real maze    ada (crashed)",
+    "     0         5      0         5",
+    "-1 ██████████████   ██████░░░░░░░░",
+    " 0 ██████████████   ██·a· ░░░░░░░░",
+    " 1 ████·a· · · ██   ██████░░░░░░░░",
+    " 2 ██████████████   ░░░░░░░░░░░░░░",
+  ]
+}
+
+test "panels that don't fit the page go below, and robots on one square are a plus" {
+  var world = corridor(18)
+  world.add_robot("bob", Square { x: 1, y: 1 })
+  page = draw(world, Thresholds {})
+  expect page.size == 11 and page[6] == "  bob"
+  expect page[3].starts_with("1 ██·+")
+}
