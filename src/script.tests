@@ -1,0 +1,42 @@
+fn mistake_in(source: [u8]) -> Text {
+  _ = parse(source) catch e { return "{e.line_number}: {e.message}" }
+  "no mistake"
+}
+
+test "comments, blank lines, CR LF and a byte-order mark are skipped" {
+  script = parse("\u{FEFF}// A room.\r\n #.. \r\n\r\nroute ada E12  L // Look.\r\nrun")
+  expect script.maze.free.keys() == [Square { x: 1, y: 0 }, Square { x: 2, y: 0 }]
+
+  legs: List<Leg> = [Leg { move: :east, times: 12 }, Leg { move: :look, times: 1 }]
+  expect script.steps == [
+    Step { line_number: 4, command: :route("ada", legs) },
+    Step { line_number: 5, command: :run(none) },
+  ]
+}
+
+test "the maze is a rectangle, and comes first" {
+  expect mistake_in("") == "1: the script is empty"
+  expect mistake_in("run") == "1: expected a maze of # and . before any command"
+  expect mistake_in("..\n.") == "2: expected a row of 2 squares, like the first"
+  expect mistake_in(".\nrun\n.") == "3: expected the whole maze before any command"
+  expect mistake_in("# Hello").starts_with("1: expected only # and .")
+}
+
+test "a bad command is told what was expected" {
+  expect mistake_in(".\ndance").starts_with("2: expected a command: robot, route, run")
+  expect mistake_in(".\nrobot ada 1") == "2: expected robot NAME X Y"
+  expect mistake_in(".\nrobot ada 1 y") == "2: expected a number, not y"
+  expect mistake_in(".\nrobot {each("7up", "éva")} 0 0").starts_with("2: expected a name")
+  expect mistake_in(".\nroute ada") == "2: expected route NAME MOVE..."
+  expect mistake_in(".\nroute ada U2").starts_with("2: expected a move such as")
+  expect mistake_in(".\nset speed 2").starts_with("2: expected noise, loss")
+  expect mistake_in([0xff]) == "1: expected UTF-8 text"
+}
+
+test "numbers are checked against their ranges" {
+  expect mistake_in(".\n{each("run ", "route ada E", "set delay ")}-1")
+    == "2: expected a count from 0 to 2^56"
+  expect mistake_in(".\nset loss 101") == "2: expected a percentage from 0 to 100"
+  expect mistake_in(".\nset majority 50") == "2: expected a percentage from 51 to 100"
+  expect mistake_in(".\nset evidence 0") == "2: expected at least 1 observation"
+}
