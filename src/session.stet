@@ -1,0 +1,94 @@
+// Carries out a script's commands, and says what happened.
+import ./drawing
+import ./evidence { Thresholds }
+import ./robot { Correction }
+import ./script { Adjustment, Command, Mistake }
+import ./world { World }
+
+type Session { world: World, thresholds: Thresholds = Thresholds {} }
+
+// Passes each line of output to `print` as the run goes on. Nothing runs unless the whole script
+// can be read.
+pub fn play(source: [u8], seed: Int, print: fn(Str)) {
+  parsed = script.parse(source)
+  var session = Session { world: World(parsed.maze, seed) }
+  for step in parsed.steps {
+    session.perform(step.command, print) catch refusal {
+      fail Mistake { line_number: step.line_number, message: refusal.text() }
+    }
+  }
+}
+
+fn Session.perform(edit self, command: Command, print: fn(Str)) {
+  match command {
+    :robot(name, start) => @world.add_robot(name, start)
+    :route(name, legs) => @world.body(name).extend_route(legs)
+    :run(none) => @world.finish_routes()
+    :run(some(ticks)) => for _ in 0..ticks { @world.tick() }
+    :set(adjustment) => @adjust(adjustment)
+    :carry(name, to) => {
+      @world.carry(name, to)
+      believed = @world.body(name).robot.believed_position()
+      print(@event("{name} is carried to {to}, and thinks it's at {believed}"))
+    }
+    :locate(name) => {
+      corrections = @world.locate(name)
+      if corrections.is_empty() { print(@event("{name} finds all its maps in place")) }
+      for correction in corrections { print(@event(describe(correction))) }
+    }
+    :correct(name, number, to) => {
+      correction = @world.correct(name, number, to)
+      print(@event(describe(correction)))
+    }
+    :crash(name) => {
+      @world.crash(name)
+      print(@event("{name} crashes, and loses its peers' maps"))
+    }
+    :restart(name) => {
+      @world.restart(name)
+      print(@event("{name} restarts"))
+    }
+    :cut(a, b) => {
+      @world.cut(a, b)
+      print(@event("the link between {a} and {b} is cut"))
+    }
+    :join(a, b) => {
+      @world.join(a, b)
+      print(@event("the link between {a} and {b} is joined"))
+    }
+    :repeat(sender, receiver) => {
+      repeated = @world.repeat(sender, receiver)
+      messages = repeated.maps.with_noun("message", "messages")
+      print(@event("{sender} repeats {messages} to {receiver}, {repeated.news} of them news"))
+    }
+    :draw(caption) => {
+      heading = @event(if caption.is_empty() { "the maps" } else { caption })
+      print_block("{heading}   ({drawing.legend()})", drawing.draw(@world, @thresholds), print)
+    }
+  }
+}
+
+fn Session.adjust(edit self, adjustment: Adjustment) {
+  match adjustment {
+    :noise(chance) => @world.noise = chance
+    :loss(chance) => @world.radio.conditions.loss = chance
+    :duplicates(chance) => @world.radio.conditions.duplicates = chance
+    :delay(ticks) => @world.radio.conditions.delay = ticks
+    :range(steps) => @world.radio.conditions.range = steps
+    :evidence(count) => @thresholds.min_observations = count
+    :majority(share) => @thresholds.majority = share
+  }
+}
+
+fn Session.event(self, what: Str) -> Text { "tick {@world.radio.now}: {what}" }
+
+fn describe(correction: Correction) -> Text {
+  Correction { id, from, to } = correction
+  "{id.author} moves its map {id.number} from {from} to {to}"
+}
+
+fn print_block(heading: Str, lines: [Text], print: fn(Str)) {
+  print(heading)
+  for line in lines { print(line) }
+  print("")
+}
