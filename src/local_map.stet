@@ -23,10 +23,6 @@ pub data Version { corrections: Size, observations: Size }
 
 pub Version is Ordered
 
-pub MapId is Shown {
-  fn text(self) -> Text { "{@author}/{@number}" }
-}
-
 pub fn LocalMap.version(self) -> Version {
   Version { corrections: @corrections, observations: @observations.size }
 }

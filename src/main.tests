@@ -44,3 +44,61 @@ test "a command that can't be done stops the run, and names its line" with scena
       == CommandResult { exit_code: 1, stderr: "robomap: line 4: {message}\n" }
   })
 }
+
+test "evidence is counted once, retracted, and stays retracted after a crash" with scenarios {
+  input = two_robots + """
+    carry ada 2 0
+    route ada L3
+    run 10
+    repeat ada bob
+    score 1 0
+    locate ada
+    run 10
+    crash bob
+    restart bob
+    repeat ada bob
+    score 1 0
+    score 0 0
+    score 3 0
+    maps bob
+    """
+
+  stdout = """
+    tick 0: ada is carried to (2, 0), and thinks it's at (0, 0)
+    tick 10: ada repeats 5 messages to bob, 0 of them news
+    tick 10: square (1, 0)
+      robot  blocked  free  score  verdict
+      ada          3     0      3  blocked
+      bob          3     0      3  blocked
+
+    tick 10: ada moves its map 2 from (0, 0) to (2, 0)
+    tick 20: bob crashes, and loses its peers' maps
+    tick 20: bob restarts
+    tick 20: ada repeats 7 messages to bob, 2 of them news
+    tick 20: square (1, 0)
+      robot  blocked  free  score  verdict
+      ada          0     3     -3  free
+      bob          0     3     -3  free
+
+    tick 20: square (0, 0)
+      robot  blocked  free  score  verdict
+      ada          0     0      0  uncertain
+      bob          0     0      0  uncertain
+
+    tick 20: square (3, 0)
+      robot  blocked  free  score  verdict
+      ada          3     0      3  blocked
+      bob          3     0      3  blocked
+
+    tick 20: bob holds
+      author  map  observations  corrections  position
+      ada       1             0            0  (0, 0)
+      ada       2            27            1  (2, 0)
+      bob       1             0            0  (2, 0)
+      bob       2             0            0  (2, 0)
+    """
+
+  with_tool(() => {
+    expect run_command("", input: input) == CommandResult { stdout: "{stdout}\n\n" }
+  })
+}

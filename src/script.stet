@@ -22,6 +22,8 @@ pub type Command =
   | repeat(sender: Text, receiver: Text)
   | set(Adjustment)
   | draw(caption: Text)
+  | score(Square)
+  | maps(name: Text)
 
 pub type Adjustment =
   | noise(Percent)
@@ -52,6 +54,8 @@ table Verb | operands: Str {
   repeat   | "SENDER RECEIVER"
   set      | "SETTING NUMBER"
   draw     | "[CAPTION]"
+  score    | "X Y"
+  maps     | "NAME"
 }
 
 pub fn parse(source: [u8]) -> Script {
@@ -115,6 +119,8 @@ fn parse_command(words: [Str]) -> Command {
     (:repeat, [sender, receiver]) => :repeat(sender, receiver)
     (:set, [setting, value]) => :set(parse_adjustment(setting, value))
     (:draw, caption) => :draw(caption.join(" "))
+    (:score, [x, y]) => :score(parse_square(x, y))
+    (:maps, [name]) => :maps(name)
     else => fail Expected { what: "{verb.name} {verb.operands}" }
   }
 }

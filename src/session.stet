@@ -1,6 +1,7 @@
 // Carries out a script's commands, and says what happened.
 import ./drawing
 import ./evidence { Thresholds }
+import ./reports
 import ./robot { Correction }
 import ./script { Adjustment, Command, Mistake }
 import ./world { World }
@@ -64,6 +65,12 @@ fn Session.perform(edit self, command: Command, print: fn(Str)) {
     :draw(caption) => {
       heading = @event(if caption.is_empty() { "the maps" } else { caption })
       print_block("{heading}   ({drawing.legend()})", drawing.draw(@world, @thresholds), print)
+    }
+    :score(square) => {
+      print_block(@event("square {square}"), reports.scores(@world, square, @thresholds), print)
+    }
+    :maps(name) => {
+      print_block(@event("{name} holds"), reports.holdings(@world.body(name).robot), print)
     }
   }
 }
