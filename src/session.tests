@@ -1,0 +1,61 @@
+import tasks
+
+const club: [u8] = embed "../examples/club.txt"
+
+fn output_of(source: [u8], seed: Int = 1) -> List<Text> {
+  var lines = List<Text>()
+  play(source, seed, line => lines.push(line))
+  lines
+}
+
+test "the example ends with the same drawing as it would with a perfect radio" {
+  seed = each(1..=20)
+  perfect =
+    club.replace("robot ada", "set loss 0\nset duplicates 0\nset delay 0\nset range 99\nrobot ada")
+  expect output_of(club, seed) != output_of(perfect, seed)
+  expect output_of(club, seed).last_items(13) == output_of(perfect, seed).last_items(13)
+}
+
+test "each setting changes what a peer makes of three sightings" {
+  (setting, expected) = each(
+    ("", "bob 0 3 -3 free"),
+    ("set noise 100", "bob 3 0 3 blocked"),
+    ("set loss 100", "bob 0 0 0 uncertain"),
+    ("set duplicates 100", "bob 0 3 -3 free"),
+    ("set delay 72057594037927936", "bob 0 0 0 uncertain"),
+    ("set range 1", "bob 0 0 0 uncertain"),
+    ("set evidence 4", "bob 0 3 -3 uncertain"),
+    ("cut ada bob", "bob 0 0 0 uncertain"),
+    ("cut ada bob\njoin bob ada", "bob 0 3 -3 free"),
+    ("set noise 100\nroute ada L\nrun\nset noise 0\nset majority 75", "bob 1 3 -2 free"),
+    ("set noise 100\nroute ada L\nrun\nset noise 0\nset majority 76", "bob 1 3 -2 uncertain"),
+  )
+
+  lines = output_of("...\nrobot ada 0 0\nrobot bob 2 0\n{setting}\nroute ada L3\nrun 9\nscore 0 0")
+  expect lines[lines.size - 2].words().list().join(" ") == expected
+}
+
+test "a crashed robot's route waits for its restart" {
+  lines =
+    output_of("...\nrobot ada 0 0\nroute ada E2\ncrash ada\nrun\nrestart ada\nrun\ncarry ada 0 0")
+  expect lines[1..]
+    == ["tick 0: ada restarts", "tick 2: ada is carried to (0, 0), and thinks it's at (2, 0)"]
+}
+
+test "a crashed robot can't correct a map, hear a repeat or crash again" {
+  command = each("locate ada", "correct ada 1 0 0", "repeat bob ada", "crash ada")
+  expect output_of(".\nrobot ada 0 0\nrobot bob 0 0\ncrash ada\n{command}") fails Mistake {
+    line_number: 5,
+    message: "ada has crashed, and hasn't been restarted",
+  }
+}
+
+test "a damaged script is played or refused, and never panics or hangs" (position: u16, byte: u8?) {
+  var source = copy club
+  index = Int(position) % source.size
+  if byte is some(new_byte) { source[index] = new_byte } else { source.truncate(index) }
+  _ = tasks.isolated(
+    limits: tasks.Limits { cpu: :total(5s), memory: 1 << 28 },
+    () => output_of(source).size catch e { e.line_number },
+  )
+}
