@@ -35,6 +35,11 @@ pub fn Atlas.is_news(self, map: LocalMap) -> Bool {
   claim if map.corrections > @latest_correction(map.id) { result }
   claim if map.corrections < @latest_correction(map.id) { not result }
 
+  // Otherwise a copy is news unless one with as many observations is held.
+  claim if map.corrections == @latest_correction(map.id) {
+    result != (@maps.get(map.id) is some(held) and held.observations.size >= map.observations.size)
+  }
+
   if map.corrections < @latest_correction(map.id) { return false }
   held = @maps.get(map.id) else return true
   map.version() > held.value.version()

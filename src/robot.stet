@@ -24,6 +24,13 @@ pub type Robot {
   // A map's number is never used again.
   claim every id, _ in @atlas.maps { id.author != @name or id.number <= @map_count }
 
+  // No correction is forgotten, even in a crash.
+  claim every method {
+    every id: MapId {
+      @atlas.latest_correction(id) >= (old @atlas).latest_correction(id)
+    }
+  }
+
   // Only recording a scan changes the robot's own observations.
   claim every pub method except [record] {
     @name == old @name and every number: Int {
@@ -92,6 +99,11 @@ pub fn Robot.correct(edit self, number: Int, position: Square) -> Correction? {
     }
   }
 
+  // Peers can tell that it's a new correction.
+  claim if result is not none {
+    @atlas.latest_correction(@own_id(number)) > (old @atlas).latest_correction(@own_id(number))
+  }
+
   map = try @atlas.maps.get(@own_id(number))
   _ = @atlas.merge(Frozen.of(map.value.corrected(position)))
   Correction { id: map.id, from: map.position, to: position }
@@ -114,6 +126,11 @@ pub fn Robot.receive(edit self, message: Message) -> List<Frozen<LocalMap>> {
     } else {
       identical(self, old self)
     }
+  }
+
+  // A message affects no map but the one that it carries.
+  claim every id: MapId {
+    (message is :map(map) and map.id == id) or @atlas.maps.get(id) == (old @atlas).maps.get(id)
   }
 
   match message {
