@@ -20,3 +20,23 @@
 5. No crash and no message loses or changes a robot's own observations.
 6. Robots that can reach each other for long enough end up with the same scores, whatever the radio
    lost, repeated or reordered before.
+
+## Other rules
+- A local map holds eight scans. Its position is the square where the robot thought it was when it
+  began the map.
+- A robot also begins a new map when it's carried or restarted, so no map mixes evidence from before
+  and after it was moved. Such a map may stay empty.
+- Correcting a robot's latest map also moves where it thinks it is. Correcting an earlier one doesn't,
+  and leaves the later maps where they are. `correct` only takes a position inside the maze.
+- A robot with no route left doesn't scan, but still relays. A crashed robot's route waits for it.
+- A move into a wall fails, the robot knows that it did, and it still scans. Everything beyond the
+  maze's edge is blocked. Robots neither block nor see each other.
+- Robots trust their peers not to forge or alter maps.
+- A message takes at least a tick. Range and cut links apply when it's sent, and it's lost if it
+  arrives while its receiver is down.
+- `repeat` delivers at once, newest first, whatever the radio is like and even if the sender is down.
+  It includes maps that were lost the first time.
+- Drawings grow to include evidence that a misplaced robot put outside the maze.
+- A robot's name is ASCII letters and digits, and begins with a letter.
+- A line that can't be read stops the script before anything runs. A command that can't be done,
+  such as crashing a robot that's down, stops it at that line.
