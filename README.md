@@ -115,6 +115,6 @@ Proved, for every call that returns:
 Only tested:
 - That robots end up agreeing. Generated runs with crashes, cut links, corrections and a bad radio
   are compared with a plain count of what was really seen.
-- That a scan is recorded at the right place in its map. Robots are compared with a model after every
+- That a scan is recorded whole, and in the right place. Robots are compared with a model after every
   step, under a network that delivers any old message at any time.
 - The sensor, the radio, reading scripts, and the layout of the output.
