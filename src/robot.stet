@@ -17,12 +17,20 @@ pub type Robot {
   pub readonly name: Text,
   pub readonly atlas: Atlas,
   // Its own maps are numbered from 1 to this, and it records in the last.
-  pub readonly map_count: Int = 0,
+  pub readonly map_count: Int = 1,
   // It only knows where it is within that map, so correcting the map corrects the robot too.
   traveled: Offset = Offset {},
 }
-  // A map's number is never used again.
-  claim every id, _ in @atlas.maps { id.author != @name or id.number <= @map_count }
+  // A robot always holds all of its own maps, and a map's number is never used again.
+  claim @map_count >= 1
+  claim every number: Int {
+    @atlas.maps.has(@own_id(number)) == (1 <= number <= @map_count)
+  }
+
+  // So a new map can't be mistaken for a retracted one.
+  claim every number: Int {
+    number <= @map_count or @atlas.latest_correction(@own_id(number)) == 0
+  }
 
   // No correction is forgotten, even in a crash.
   claim every method {
@@ -43,23 +51,26 @@ pub spec fn Robot.own_observations(self, number: Int) -> [Observation] {
 }
 
 pub fn Robot.new(name: Str, start: Square) -> Robot {
-  var robot = Robot { name, atlas: Atlas() }
-  robot.begin_map(start)
-  robot
+  var atlas = Atlas()
+  _ = atlas.merge(Frozen.of(LocalMap { id: MapId { author: name, number: 1 }, position: start }))
+  Robot { name, atlas }
 }
 
 pub fn Robot.own_id(self, number: Int) -> MapId { MapId { author: @name, number } }
 
 fn Robot.current_map(self) -> Frozen<LocalMap> {
-  @atlas.maps.get(@own_id(@map_count)) else panic("a robot always holds its own maps")
+  claim never panics
+
+  @atlas.maps[@own_id(@map_count)]
 }
 
 pub fn Robot.believed_position(self) -> Square { @current_map().position.plus(@traveled) }
 
 fn Robot.begin_map(edit self, position: Square) {
-  @map_count += 1
+  id = @own_id(@map_count + 1)
+  _ = @atlas.merge(Frozen.of(LocalMap { id, position }))
+  @map_count = id.number
   @traveled = Offset {}
-  _ = @atlas.merge(Frozen.of(LocalMap { id: @own_id(@map_count), position }))
 }
 
 pub fn Robot.travel(edit self, step: Offset) { @traveled = @traveled.plus(step) }
@@ -88,7 +99,7 @@ pub data Correction { id: MapId, from: Square, to: Square }
 
 // Moves one of the robot's own maps. Returns none if it has no map with that number.
 pub fn Robot.correct(edit self, number: Int, position: Square) -> Correction? {
-  claim (result is not none) == (old @atlas).maps.has(@own_id(number))
+  claim (result is not none) == (1 <= number <= @map_count)
 
   // All of the map's evidence leaves the old squares for the new ones, and nothing else moves.
   claim if (old @atlas).maps.get(@own_id(number)) is some(misplaced) {
@@ -110,12 +121,22 @@ pub fn Robot.correct(edit self, number: Int, position: Square) -> Correction? {
 }
 
 // The robot's own maps are in flash memory, but its peers' are lost with the power.
-pub fn Robot.crash(edit self) { @atlas.keep_only(@name) }
+pub fn Robot.crash(edit self) {
+  claim never panics
 
-pub fn Robot.announcement(self) -> Message { :summary(Frozen.of(@atlas.summary())) }
+  @atlas.keep_only(@name)
+}
+
+pub fn Robot.announcement(self) -> Message {
+  claim never panics
+
+  :summary(Frozen.of(@atlas.summary()))
+}
 
 // Returns the maps to send back.
 pub fn Robot.receive(edit self, message: Message) -> List<Frozen<LocalMap>> {
+  claim never panics
+
   // A robot's own map changes nothing when a peer repeats it.
   claim if message is :map(map) and map.id.author == @name { identical(self, old self) }
 
