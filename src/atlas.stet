@@ -8,8 +8,8 @@ import ./local_map { LocalMap, MapId, Version, votes_from }
 
 pub type Atlas {
   pub readonly maps: Map<MapId, Frozen<LocalMap>> = Map(),
-  // The latest correction heard for each map. This outlasts a crash even if the map doesn't, or a
-  // late message could put retracted evidence back.
+  // The latest correction heard for each map that has had any. This outlasts a crash even if the
+  // map doesn't, or a late message could put retracted evidence back.
   corrections_heard: Map<MapId, Size> = Map(),
 }
   // No local map is held twice, since each is filed under its own id.
@@ -71,9 +71,16 @@ pub fn Atlas.merge(edit self, map: Frozen<LocalMap>) -> Bool {
   }
 
   if not @is_news(map.value) { return false }
-  @corrections_heard[map.id] = map.corrections
+  if map.corrections > 0 { @corrections_heard[map.id] = map.corrections }
   @maps[map.id] = map
   true
+}
+
+// Hears that a map has had so many corrections, and drops any copy from before the last of them.
+pub fn Atlas.retract(edit self, id: MapId, corrections: Size) {
+  if corrections <= @latest_correction(id) { return }
+  _ = @maps.swap_remove(id)
+  @corrections_heard[id] = corrections
 }
 
 pub fn Atlas.keep_only(edit self, author: Str) {
@@ -88,15 +95,26 @@ pub fn Atlas.version_of(self, id: MapId) -> Version? {
   @maps.get(id).map(map => map.value.version())
 }
 
-// Which version of each map an atlas holds.
-pub data Summary { versions: Map<MapId, Version> }
+pub data Summary {
+  // Which version of each map an atlas holds.
+  versions: Map<MapId, Version>,
+  // The latest correction of each corrected map that it doesn't hold. It refuses the earlier copies
+  // and has none to replace them with, so peers can only agree with it by dropping theirs.
+  retractions: Map<MapId, Size>,
+}
 
 pub fn Atlas.summary(self) -> Summary {
   claim every id: MapId { result.versions.get(id) == @version_of(id) }
 
   var versions = Map<MapId, Version>()
   for id, map in @maps { versions[id] = map.value.version() }
-  Summary { versions }
+
+  var retractions = Map<MapId, Size>()
+  for id, corrections in @corrections_heard {
+    if not @maps.has(id) { retractions[id] = corrections }
+  }
+
+  Summary { versions, retractions }
 }
 
 pub fn Summary.lacks(self, map: LocalMap) -> Bool {

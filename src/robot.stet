@@ -1,8 +1,8 @@
 // The rules that each robot follows. Nothing here can see the maze, or where the robot really is.
 //
 // A robot keeps announcing which maps it has, and whoever hears it answers with those that it
-// lacks.
-// So nothing needs acknowledging: the next announcement makes up for a lost message or a crash.
+// lacks. So nothing needs acknowledging: the next announcement makes up for a lost message or a
+// crash.
 import ./atlas { Atlas, Summary }
 import ./evidence { Reading }
 import ./grid { Offset, Square }
@@ -149,13 +149,30 @@ pub fn Robot.receive(edit self, message: Message) -> List<Frozen<LocalMap>> {
     }
   }
 
-  // A message affects no map but the one that it carries.
-  claim every id: MapId {
-    (message is :map(map) and map.id == id) or @atlas.maps.get(id) == (old @atlas).maps.get(id)
+  // A map affects no other.
+  claim if message is :map(map) {
+    every id: MapId {
+      id == map.id or @atlas.maps.get(id) == (old @atlas).maps.get(id)
+    }
+  }
+
+  // An announcement only takes away the copies of peers' maps that it shows to be retracted.
+  claim if message is :summary(summary) {
+    every id: MapId {
+      is_retracted = id.author != @name
+        and (summary.retractions.get(id) else 0) > (old @atlas).latest_correction(id)
+      @atlas.maps.get(id) == if is_retracted { none } else { (old @atlas).maps.get(id) }
+    }
   }
 
   match message {
-    :summary(summary) => @answer(summary.value)
+    :summary(summary) => {
+      for id, corrections in summary.retractions {
+        if id.author != @name { @atlas.retract(id, corrections) }
+      }
+
+      @answer(summary.value)
+    }
     :map(map) => {
       if map.id.author != @name { _ = @atlas.merge(map) }
       []

@@ -74,6 +74,8 @@ type Step =
   | correct(Who, Small, Small)
   | crash(Who)
   | deliver(Who, u8)
+  | announce(Who)
+  | overhear(Who, u8)
 
 // A map as it was at some time, with its observations on the floor's own squares.
 data Snapshot { time: Int = 0, corrected_at: Int = 0, x: Int, seen: List<(Int, Reading)> = [] }
@@ -90,6 +92,16 @@ fn ModelRobot.hear(edit self, key: (Int, Int), snapshot: Snapshot) {
   if @heard.get(key) is some(held) and held.time > snapshot.time { return }
   @corrected_at[key] = snapshot.corrected_at
   @heard[key] = snapshot
+}
+
+// When each map that the robot has lost was last corrected.
+fn ModelRobot.lost(self) -> List<((Int, Int), Int)> {
+  @corrected_at.map((key, time) => (key, time)).filter(((key, _)) => not @heard.has(key))
+}
+
+fn ModelRobot.hear_of_correction(edit self, key: (Int, Int), time: Int) {
+  @corrected_at[key] = max(time, @corrected_at.get(key) else 0)
+  @heard.retain((held, snapshot) => held != key or snapshot.corrected_at >= time)
 }
 
 fn ModelRobot.correct(edit self, index: Int, x: Int, time: Int) {
@@ -112,10 +124,11 @@ fn ModelRobot.tallies(self) -> Map<Square, Tally> {
 }
 
 data Sent { author: Int, index: Int, message: Message, snapshot: Snapshot }
+data Announced { message: Message, lost: List<((Int, Int), Int)> }
 
 fn check_against_model(steps: [Step]) {
   var robots = ["ada", "bob", "cy"].map(name => Robot(name, column(0)))
-  var models = List.filled(3, ModelRobot {}), sent = List<Sent>()
+  var models = List.filled(3, ModelRobot {}), sent = List<Sent>(), announced = List<Announced>()
   for before, step in steps {
     time = before + 1
     match step {
@@ -150,6 +163,16 @@ fn check_against_model(steps: [Step]) {
           models[who].hear((chosen.author, chosen.index), chosen.snapshot)
         }
       }
+      :announce(who) => {
+        announced.push(Announced { message: robots[who].announcement(), lost: models[who].lost() })
+      }
+      :overhear(who, age) => if not announced.is_empty() {
+        chosen = announced[announced.size - 1 - Int(age) % announced.size]
+        _ = robots[who].receive(chosen.message)
+        for (key, corrected_at) in chosen.lost {
+          if key.0 != who { models[who].hear_of_correction(key, corrected_at) }
+        }
+      }
     }
 
     for author, robot in robots {
@@ -170,15 +193,17 @@ test "every robot's tallies match the model's after every step" (steps: List<Ste
 
 test "they match in long runs that are mostly deliveries" {
   var rng = random.new(each(0..10))
-  check_against_model(List.filled_by(200, _ => {
+  check_against_model(List.filled_by(250, _ => {
     (who, small) = (rng.below(3), rng.below(4))
-    match rng.below(12) {
+    match rng.below(15) {
       0 => Step.see(who, :free, small)
       1 => Step.see(who, :blocked, small)
       2 => Step.move(who)
       3 => Step.get_lost(who)
       4 => Step.correct(who, small, rng.below(4))
       5 => Step.crash(who)
+      6 => Step.announce(who)
+      7 | 8 => Step.overhear(who, u8(small))
       else => Step.deliver(who, u8(rng.below(256)))
     }
   }))

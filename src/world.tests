@@ -41,6 +41,29 @@ test "an observation reaches a robot that's out of range, but only while the rel
   expect world.sightings() == [1, 0, 0]
 }
 
+test "a correction spreads from a robot that lost the map in a crash, even if its author is down" {
+  var world = three_robots()
+  world.body("ada").extend_route([Leg { move: :look, times: 2 }])
+  world.wait(10)
+  world.cut("ada", "cy")
+  world.cut("bob", "cy")
+  _ = world.correct("ada", 1, starts[2])
+  world.wait(10)
+  expect world.sightings() == [0, 0, 2]
+
+  world.crash("ada")
+  world.crash("bob")
+  world.restart("bob")
+  world.join("bob", "cy")
+  world.wait(10)
+  expect world.sightings() == [0, 0, 0]
+
+  // The corrected map is still welcome when its author comes back.
+  world.restart("ada")
+  world.wait(10)
+  expect world.body("cy").robot.atlas.tallies().at(starts[2]) == Tally { free: 2 }
+}
+
 type Who = Int where 0 <= it <= 2
 
 type Event =
