@@ -46,6 +46,39 @@ pub type Robot {
     }
   }
 
+  // Only correcting a map moves it, and only recording changes it in any other way.
+  claim every pub method except [correct] {
+    every number in 1..=old @map_count {
+      @own_map(number).position == (old self).own_map(number).position
+    }
+  }
+  claim every pub method except [correct, record] {
+    every number in 1..=old @map_count { @own_map(number) == (old self).own_map(number) }
+  }
+
+  // Each change to a map raises its version, so two copies with one version are the same.
+  claim every pub method {
+    @name == old @name and @map_count >= old @map_count and every number in 1..=old @map_count {
+      (before, after) = ((old self).own_map(number), @own_map(number))
+      after == before or after.version() > before.version()
+    }
+  }
+
+  // Only traveling and correcting change where the robot thinks it is.
+  claim every pub method except [travel, correct] { @whereabouts() == (old self).whereabouts() }
+
+pub spec fn Robot.own_map(self, number: Int) -> LocalMap {
+  require 1 <= number <= @map_count
+
+  @atlas.maps[@own_id(number)].value
+}
+
+// The x and y of the square where the robot thinks it is.
+pub spec fn Robot.whereabouts(self) -> (Int, Int) {
+  origin = @own_map(@map_count).position
+  (origin.x + @traveled.east, origin.y + @traveled.south)
+}
+
 pub spec fn Robot.own_observations(self, number: Int) -> [Observation] {
   if @atlas.maps.get(@own_id(number)) is some(map) { map.observations } else { [] }
 }
@@ -64,7 +97,11 @@ fn Robot.current_map(self) -> Frozen<LocalMap> {
   @atlas.maps[@own_id(@map_count)]
 }
 
-pub fn Robot.believed_position(self) -> Square { @current_map().position.plus(@traveled) }
+pub fn Robot.believed_position(self) -> Square {
+  claim (result.x, result.y) == @whereabouts()
+
+  @current_map().position.plus(@traveled)
+}
 
 fn Robot.begin_map(edit self, position: Square) {
   id = @own_id(@map_count + 1)
@@ -73,11 +110,24 @@ fn Robot.begin_map(edit self, position: Square) {
   @traveled = Offset {}
 }
 
-pub fn Robot.travel(edit self, step: Offset) { @traveled = @traveled.plus(step) }
+pub fn Robot.travel(edit self, step: Offset) {
+  claim @whereabouts().0 == (old self).whereabouts().0 + step.east
+  claim @whereabouts().1 == (old self).whereabouts().1 + step.south
+  claim identical(@atlas, old @atlas)
+
+  @traveled = @traveled.plus(step)
+}
 
 // The robot may have been moved, and can't tell how far. It begins a new map, so that a correction
 // won't drag along what it saw before.
-pub fn Robot.lose_track(edit self) { @begin_map(@believed_position()) }
+pub fn Robot.lose_track(edit self) {
+  claim @map_count == old @map_count + 1
+  claim every square: Square, reading: Reading {
+    @atlas.votes(square, reading) == (old @atlas).votes(square, reading)
+  }
+
+  @begin_map(@believed_position())
+}
 
 // Adds a scan, whose offsets are from the robot.
 pub fn Robot.record(edit self, scan: [Observation]) {
@@ -110,6 +160,19 @@ pub fn Robot.correct(edit self, number: Int, position: Square) -> Correction? {
     }
   }
 
+  // No other map changes, and the robot moves with its latest map and no other.
+  claim if result is none {
+    identical(self, old self)
+  } else {
+    @own_map(number).position == position
+  }
+
+  claim every id: MapId {
+    id == @own_id(number) or @atlas.maps.get(id) == (old @atlas).maps.get(id)
+  }
+
+  claim @map_count == old @map_count and @traveled == old @traveled
+
   // Peers can tell that it's a new correction.
   claim if result is not none {
     @atlas.latest_correction(@own_id(number)) > (old @atlas).latest_correction(@own_id(number))
@@ -123,6 +186,7 @@ pub fn Robot.correct(edit self, number: Int, position: Square) -> Correction? {
 // The robot's own maps are in flash memory, but its peers' are lost with the power.
 pub fn Robot.crash(edit self) {
   claim never panics
+  claim every id, _ in @atlas.maps { id.author == @name }
 
   @atlas.keep_only(@name)
 }
