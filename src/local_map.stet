@@ -29,6 +29,10 @@ pub fn LocalMap.version(self) -> Version {
 
 pub fn LocalMap.extended(self, scan: [Observation]) -> LocalMap {
   claim scan.is_empty() or result.version() > @version()
+  claim every square: Square, reading: Reading {
+    result.votes(square, reading)
+      == @votes(square, reading) + votes_from(scan, @position, square, reading)
+  }
 
   LocalMap { ..self, observations: @observations + scan }
 }

@@ -104,6 +104,11 @@ pub fn Robot.believed_position(self) -> Square {
 }
 
 fn Robot.begin_map(edit self, position: Square) {
+  claim @whereabouts() == (position.x, position.y)
+  claim every square: Square, reading: Reading {
+    @atlas.votes(square, reading) == (old @atlas).votes(square, reading)
+  }
+
   id = @own_id(@map_count + 1)
   _ = @atlas.merge(Frozen.of(LocalMap { id, position }))
   @map_count = id.number
@@ -131,17 +136,67 @@ pub fn Robot.lose_track(edit self) {
 
 // Adds a scan, whose offsets are from the robot.
 pub fn Robot.record(edit self, scan: [Observation]) {
+  // Each observation adds one vote, on the square that the robot thinks it saw.
+  claim every square: Square, reading: Reading {
+    (x, y) = (old self).whereabouts()
+    @atlas.votes(square, reading)
+      == (old @atlas).votes(square, reading) + sightings(scan, x, y, square, reading)
+  }
+
   // The scan goes once on the end of one map, and all that was recorded before stays.
   claim every number: Int {
     added = if number == @map_count { shifted(scan, @traveled) } else { [] }
     @own_observations(number) == (old self).own_observations(number) + added
   }
 
+  // No other map changes.
+  claim every id: MapId {
+    id == @own_id(@map_count) or @atlas.maps.get(id) == (old @atlas).maps.get(id)
+  }
+
   if @current_map().observations.size >= full_map_size { @begin_map(@believed_position()) }
-  _ = @atlas.merge(Frozen.of(@current_map().value.extended(shifted(scan, @traveled))))
+  @extend_map(scan)
+}
+
+// How many observations in a scan give this reading for this square, if it was made from x and y.
+pub spec fn sightings(
+  scan: [Observation],
+  x: Int,
+  y: Int,
+  square: Square,
+  reading: Reading,
+) -> Int {
+  scan.count(
+    seen => seen.reading == reading
+      and x + seen.offset.east == square.x
+      and y + seen.offset.south == square.y
+  )
+}
+
+fn Robot.extend_map(edit self, scan: [Observation]) {
+  claim every square: Square, reading: Reading {
+    (x, y) = (old self).whereabouts()
+    @atlas.votes(square, reading)
+      == (old @atlas).votes(square, reading) + sightings(scan, x, y, square, reading)
+  }
+
+  map = @current_map()
+  _ = @atlas.merge(Frozen.of(map.value.extended(shifted(scan, @traveled))))
 }
 
 fn shifted(scan: [Observation], offset: Offset) -> List<Observation> {
+  claim result.size == scan.size
+  claim every index, seen in scan {
+    result[index].reading == seen.reading
+      and result[index].offset.east == seen.offset.east + offset.east
+      and result[index].offset.south == seen.offset.south + offset.south
+  }
+
+  claim every origin: Square, square: Square, reading: Reading {
+    votes_from(result, origin, square, reading)
+      == sightings(scan, origin.x + offset.east, origin.y + offset.south, square, reading)
+  }
+
   scan.map(seen => Observation { ..seen, offset: seen.offset.plus(offset) })
 }
 
