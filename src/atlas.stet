@@ -78,6 +78,19 @@ pub fn Atlas.merge(edit self, map: Frozen<LocalMap>) -> Bool {
 
 // Hears that a map has had so many corrections, and drops any copy from before the last of them.
 pub fn Atlas.retract(edit self, id: MapId, corrections: Size) {
+  claim @latest_correction(id) == max(corrections, (old self).latest_correction(id))
+  claim if corrections > (old self).latest_correction(id) {
+    not @maps.has(id)
+  } else {
+    identical(self, old self)
+  }
+
+  claim every other: MapId {
+    other == id
+      or (@maps.get(other) == (old @maps).get(other)
+        and @latest_correction(other) == (old self).latest_correction(other))
+  }
+
   if corrections <= @latest_correction(id) { return }
   _ = @maps.swap_remove(id)
   @corrections_heard[id] = corrections
@@ -103,8 +116,22 @@ pub data Summary {
   retractions: Map<MapId, Size>,
 }
 
+pub spec fn Summary.describes(self, atlas: Atlas) -> Bool {
+  every id: MapId {
+    if atlas.maps.get(id) is some(map) {
+      @versions.get(id) is some(version)
+        and version.corrections == map.corrections
+        and version.observations == map.observations.size
+        and not @retractions.has(id)
+    } else {
+      not @versions.has(id) and (@retractions.get(id) else 0) == atlas.latest_correction(id)
+    }
+  }
+}
+
 pub fn Atlas.summary(self) -> Summary {
   claim every id: MapId { result.versions.get(id) == @version_of(id) }
+  claim result.describes(self)
 
   var versions = Map<MapId, Version>()
   for id, map in @maps { versions[id] = map.value.version() }
@@ -118,6 +145,11 @@ pub fn Atlas.summary(self) -> Summary {
 }
 
 pub fn Summary.lacks(self, map: LocalMap) -> Bool {
+  claim result
+    == not (@versions.get(map.id) is some(held)
+      and (held.corrections > map.corrections
+        or (held.corrections == map.corrections and held.observations >= map.observations.size)))
+
   version = @versions.get(map.id) else return true
   version < map.version()
 }

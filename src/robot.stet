@@ -248,6 +248,7 @@ pub fn Robot.crash(edit self) {
 
 pub fn Robot.announcement(self) -> Message {
   claim never panics
+  claim result is :summary(summary) and summary.value.describes(@atlas)
 
   :summary(Frozen.of(@atlas.summary()))
 }
@@ -284,18 +285,53 @@ pub fn Robot.receive(edit self, message: Message) -> List<Frozen<LocalMap>> {
     }
   }
 
+  // The robot learns the corrections of its peers' maps that a message tells of, and no others.
+  claim every id: MapId {
+    told = match message {
+      :summary(summary) => summary.retractions.get(id) else 0
+      :map(map) => if map.id == id { map.corrections } else { 0 }
+    }
+
+    known = (old @atlas).latest_correction(id)
+    @atlas.latest_correction(id) == if id.author == @name { known } else { max(known, told) }
+  }
+
+  // It answers an announcement with exactly the maps that it holds and the sender lacks.
+  claim if message is :summary(summary) {
+    (every map in result {
+      @atlas.maps.get(map.id) == map and summary.value.lacks(map.value)
+    })
+      and every _, map in @atlas.maps {
+        if summary.value.lacks(map.value) { result.has(map) }
+      }
+  } else {
+    result.is_empty()
+  }
+
   match message {
     :summary(summary) => {
-      for id, corrections in summary.retractions {
-        if id.author != @name { @atlas.retract(id, corrections) }
-      }
-
+      @hear_retractions(summary.retractions)
       @answer(summary.value)
     }
     :map(map) => {
       if map.id.author != @name { _ = @atlas.merge(map) }
       []
     }
+  }
+}
+
+fn Robot.hear_retractions(edit self, retractions: Map<MapId, Size>) {
+  claim every id: MapId {
+    (told, known) = (retractions.get(id) else 0, (old @atlas).latest_correction(id))
+    if id.author != @name and told > known {
+      not @atlas.maps.has(id) and @atlas.latest_correction(id) == told
+    } else {
+      @atlas.maps.get(id) == (old @atlas).maps.get(id) and @atlas.latest_correction(id) == known
+    }
+  }
+
+  for id, corrections in retractions {
+    if id.author != @name { @atlas.retract(id, corrections) }
   }
 }
 
