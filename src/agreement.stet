@@ -36,6 +36,71 @@ pub fn order_is_ignored(
   proof_only(have_same_scores(first.atlas, second.atlas))
 }
 
+// Whatever happened before, two robots agree once each has had an announcement answered in full.
+pub fn one_exchange_is_enough(a: Robot, b: Robot) -> ProofOnly<Bool> {
+  proved require a.name != b.name
+  proved require every _, mine in a.atlas.maps, _, theirs in b.atlas.maps {
+    are_consistent(mine, theirs)
+  }
+
+  proved require is_not_behind_on_own_maps(a, b) and is_not_behind_on_own_maps(b, a)
+  claim result
+
+  var first = copy a, second = copy b
+  ask(edit first, edit second)
+  ask(edit second, edit first)
+  proof same_maps_give_same_scores(first.atlas, second.atlas)
+
+  // They don't agree by forgetting: each has got as far with every map as either had.
+  proof_only(
+    have_same_scores(first.atlas, second.atlas) and every id: MapId {
+      progress(first.atlas, id) >= progress(a.atlas, id)
+        and progress(first.atlas, id) >= progress(b.atlas, id)
+    }
+  )
+}
+
+spec fn is_not_behind_on_own_maps(author: Robot, peer: Robot) -> Bool {
+  every id: MapId {
+    id.author != author.name or progress(author.atlas, id) >= progress(peer.atlas, id)
+  }
+}
+
+// The peer hears the asker's announcement, and the asker hears all of the answer.
+fn ask(edit asker: Robot, edit peer: Robot) {
+  claim asker.name == old asker.name and peer.name == old peer.name
+
+  // The peer learns of the corrections whose maps the asker has lost.
+  claim every id: MapId {
+    correction = (old asker).atlas.latest_correction(id)
+    if id.author != peer.name
+        and not (old asker).atlas.maps.has(id)
+        and correction > (old peer).atlas.latest_correction(id) {
+      progress(peer.atlas, id) == (correction, -1)
+    } else {
+      know_the_same(peer.atlas, (old peer).atlas, id)
+    }
+  }
+
+  // The asker takes each copy that's ahead of what it knew.
+  claim every id: MapId {
+    if id.author != asker.name
+        and peer.atlas.maps.has(id)
+        and progress(peer.atlas, id) > progress((old asker).atlas, id) {
+      know_the_same(asker.atlas, peer.atlas, id)
+    } else {
+      know_the_same(asker.atlas, (old asker).atlas, id)
+    }
+  }
+
+  answer = peer.receive(asker.announcement())
+  hear(edit asker, answer)
+}
+
+spec fn know_the_same(a: Atlas, b: Atlas, id: MapId) -> Bool {
+  a.maps.get(id) == b.maps.get(id) and a.latest_correction(id) == b.latest_correction(id)
+}
+
 // How far an atlas has got with a map: the corrections that it knows of, and then how many
 // observations it holds, which is -1 if it has no copy.
 spec fn progress(atlas: Atlas, id: MapId) -> (Int, Int) {
