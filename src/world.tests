@@ -1,6 +1,7 @@
-import random
+import random { Rng }
 import ./body { Leg, Move }
-import ./evidence { Tally }
+import ./evidence { Reading, Tally }
+import ./local_map { MapId }
 import ./radio { Conditions }
 
 const rows = [".....", ".#.#.", "...#."]
@@ -69,19 +70,48 @@ type Who = Int where 0 <= it <= 2
 type Event =
   | drive(Move, Move, Move)
   | carry(Who, Who)
-  | miscorrect(Who, Who)
+  | miscorrect(Who, map: u8, to: Who)
   | locate(Who)
   | switch_power(Who)
   | cut(Who)
+  | join(Who)
   | repeat(Who)
 
-// What the robots really saw, worked out with no maps and no radio.
-data Ledger { positions: [Square; 3] = starts, tallies: Map<Square, Tally> = Map() }
+// What a robot really saw while it kept one map, and each position that it has given that map.
+data Page { origin: Square, positions: List<Square>, seen: List<(Square, Reading)> = [] }
+
+// One robot's history, worked out with no atlas and no radio.
+data Ledger { position: Square, sensor: Rng, pages: List<Page> }
+
+fn Ledger.new(who: Who, seed: Int) -> Ledger {
+  start = starts[who]
+  first = Page { origin: start, positions: [start] }
+  Ledger { position: start, sensor: chance.for_sensor(seed, who), pages: [first] }
+}
+
+// Where a real square appears to be, after so many corrections.
+fn Page.place(self, square: Square, corrections: Int) -> Square {
+  Square { x, y } = @positions[corrections]
+  Square { x: x + square.x - @origin.x, y: y + square.y - @origin.y }
+}
+
+fn Page.corrections(self) -> Int { @positions.size - 1 }
+
+fn Ledger.believed_position(self) -> Square {
+  page = @pages[@pages.size - 1]
+  page.place(@position, page.corrections())
+}
+
+// The robot is put on this square, and goes on believing what it did.
+fn Ledger.turn_page(edit self, square: Square) {
+  @pages.push(Page { origin: square, positions: [@believed_position()] })
+  @position = square
+}
 
 fn is_free(x: Int, y: Int) -> Bool { 0 <= x < 5 and 0 <= y < 3 and rows[y][x] == '.' }
 
-fn Ledger.drive(edit self, who: Who, move: Move) {
-  Square { x, y } = @positions[who]
+fn Ledger.drive(edit self, move: Move, noise: Percent) {
+  Square { x, y } = @position
   (to_x, to_y) = match move {
     :north => (x, y - 1)
     :east => (x + 1, y)
@@ -90,84 +120,178 @@ fn Ledger.drive(edit self, who: Who, move: Move) {
     :look => (x, y)
   }
 
-  if is_free(to_x, to_y) { @positions[who] = Square { x: to_x, y: to_y } }
+  if is_free(to_x, to_y) { @position = Square { x: to_x, y: to_y } }
+  if @pages[@pages.size - 1].seen.size == 8 * 9 { @turn_page(@position) }
   for index in 0..9 {
-    seen = Square { x: @positions[who].x + index % 3 - 1, y: @positions[who].y + index / 3 - 1 }
-    edit tally = @tallies.get_or_insert(seen, Tally {})
-    if is_free(seen.x, seen.y) { tally.free += 1 } else { tally.blocked += 1 }
+    seen = Square { x: @position.x + index % 3 - 1, y: @position.y + index / 3 - 1 }
+    is_wrong = @sensor.below(100) < noise
+    reading = if is_free(seen.x, seen.y) != is_wrong { Reading.free } else { Reading.blocked }
+    @pages[@pages.size - 1].seen.push((seen, reading))
   }
 }
 
-fn World.undergo(edit self, event: Event, edit ledger: Ledger) {
+fn tallies_of(seen: [(Square, Reading)]) -> Map<Square, Tally> {
+  var tallies = Map<Square, Tally>()
+  for (square, reading) in seen {
+    edit tally = tallies.get_or_insert(square, Tally {})
+    if reading is :free { tally.free += 1 } else { tally.blocked += 1 }
+  }
+
+  tallies
+}
+
+// A world, and beside it what should have happened there.
+data Trial {
+  world: World,
+  ledgers: List<Ledger>,
+  // Where each robot that's down has been carried to.
+  carried: Map<Int, Square> = Map(),
+  // The most corrections that each robot has been seen to hold for each map.
+  corrections_held: Map<(Int, MapId), Int> = Map(),
+}
+
+fn Trial.is_running(self, who: Int) -> Bool { @world.bodies[names[who]].is_running }
+
+fn Trial.undergo(edit self, event: Event) {
   match event {
     :drive(a, b, c) => for who, move in [a, b, c] {
-      if not @body(names[who]).is_running { continue }
-      @body(names[who]).extend_route([Leg { move, times: 1 }])
-      ledger.drive(who, move)
+      if not @is_running(who) { continue }
+      @world.body(names[who]).extend_route([Leg { move, times: 1 }])
+      @ledgers[who].drive(move, @world.noise)
     }
-    :carry(who, to) => @carry(names[who], starts[to])
-    :miscorrect(who, to) => _ = @correct(names[who], @body(names[who]).robot.map_count, starts[to])
-    :locate(who) => _ = @locate(names[who])
-    :switch_power(who) => if @body(names[who]).is_running {
-      @crash(names[who])
+    :carry(who, to) => {
+      @world.carry(names[who], starts[to])
+      if @is_running(who) {
+        @ledgers[who].turn_page(starts[to])
+      } else {
+        @carried[who] = starts[to]
+      }
+    }
+    :miscorrect(who, map, to) => {
+      count = @ledgers[who].pages.size
+      number = count - Int(map) % count
+      _ = @world.correct(names[who], number, starts[to])
+      @ledgers[who].pages[number - 1].positions.push(starts[to])
+    }
+    :locate(who) => {
+      _ = @world.locate(names[who])
+      for edit page in @ledgers[who].pages {
+        if page.positions.last() != page.origin { page.positions.push(page.origin) }
+      }
+    }
+    :switch_power(who) => if @is_running(who) {
+      @world.crash(names[who])
     } else {
-      @restart(names[who])
+      @world.restart(names[who])
+      square = @carried.swap_remove(who) else @ledgers[who].position
+      @ledgers[who].turn_page(square)
     }
-    :cut(who) => @cut(names[who], names[(who + 1) % 3])
-    :repeat(who) => _ = @repeat(names[who], names[(who + 1) % 3])
+    :cut(who) => @world.cut(names[who], names[(who + 1) % 3])
+    :join(who) => @world.join(names[who], names[(who + 1) % 3])
+    :repeat(who) => _ = @world.repeat(names[who], names[(who + 1) % 3])
   }
-
-  if event is :carry(who, to) { ledger.positions[who] = starts[to] }
 }
 
-fn total(tallies: Map<Square, Tally>) -> Int {
-  tallies.values().sum(tally => tally.blocked + tally.free)
+fn Trial.tallies(self, who: Int) -> Map<Square, Tally> {
+  @world.bodies[names[who]].robot.atlas.tallies().by_square
 }
 
-fn check_against_ledger(events: [Event], seed: Int) {
-  var world = three_robots(seed), ledger = Ledger {}
-  world.radio.conditions = Conditions { loss: 30, duplicates: 50, delay: 5, range: 3 }
-  for event in events {
-    world.undergo(event, edit ledger) catch :crashed(_) {}
-    world.tick()
-    for _, body in world.bodies {
-      expect total(body.robot.atlas.tallies().by_square) <= total(ledger.tallies)
+// The radio decides how much of each page a robot has heard. The ledgers decide all the rest.
+fn Trial.check_robot(edit self, who: Int) {
+  robot = @world.bodies[names[who]].robot
+  expect robot.believed_position() == @ledgers[who].believed_position()
+
+  var heard = List<(Square, Reading)>()
+  for author, ledger in @ledgers {
+    for index, page in ledger.pages {
+      id = MapId { author: names[author], number: index + 1 }
+      map = robot.atlas.maps.get(id) else {
+        expect author != who
+        continue
+      }
+
+      (count, corrections) = (map.observations.size, map.corrections)
+      if author == who {
+        expect count == page.seen.size and corrections == page.corrections()
+      }
+
+      expect count % 9 == 0
+      expect corrections >= (@corrections_held.get((who, id)) else 0)
+      @corrections_held[(who, id)] = corrections
+
+      // Each copy is one that its author made, which the proofs in agreement.stet rely on.
+      placed =
+        page.seen[..count].map(((square, reading)) => (page.place(square, corrections), reading))
+      expect map.position == page.positions[corrections]
+      expect map.observations.map(seen => (map.position.plus(seen.offset), seen.reading)) == placed
+      expect robot.atlas.latest_correction(id) <= page.corrections()
+      heard.append(placed)
     }
   }
+
+  expect @tallies(who) == tallies_of(heard)
+}
+
+fn Trial.step(edit self, event: Event) {
+  @undergo(event) catch :crashed(_) {}
+  @world.tick()
+  for who in 0..3 { @check_robot(who) }
+}
+
+fn check_against_ledger(events: [Event], seed: Int, noise: Percent) {
+  var trial = Trial {
+    world: three_robots(seed),
+    ledgers: [Ledger(0, seed), Ledger(1, seed), Ledger(2, seed)],
+  }
+
+  trial.world.noise = noise
+  trial.world.radio.conditions = Conditions { loss: 30, duplicates: 50, delay: 5, range: 3 }
+  for event in events { trial.step(event) }
+
+  // Two robots agree even though the third, which has maps that they lack, is down.
+  trial.world.radio.conditions.range = none
+  trial.step(:join(1))
+  if trial.is_running(0) { trial.step(:switch_power(0)) }
+  for who in 1..=2 {
+    if not trial.is_running(who) { trial.step(:switch_power(who)) }
+  }
+
+  trial.world.wait(60)
+  expect trial.tallies(1) == trial.tallies(2)
 
   // The radio stays bad, and ada and cy may only be able to talk through bob.
-  world.radio.conditions.range = none
-  world.join("ada", "bob")
-  world.join("bob", "cy")
-  for name in names {
-    if not world.body(name).is_running { world.restart(name) }
-    _ = world.locate(name)
-  }
-
-  world.wait(60)
-  for _, body in world.bodies {
-    expect body.robot.atlas.tallies().by_square == ledger.tallies
-  }
+  trial.step(:join(0))
+  trial.step(:switch_power(0))
+  for who in 0..=2 { trial.step(:locate(who)) }
+  trial.world.wait(60)
+  really_seen = trial.ledgers.flat_map(ledger => ledger.pages.flat_map(page => copy page.seen))
+  for who in 0..3 { expect trial.tallies(who) == tallies_of(really_seen) }
 }
 
-test "every robot ends up with exactly what was seen" (events: List<Event>, seed: Int) {
-  check_against_ledger(events, seed)
+test "every square's tally is right after every tick, and ends up as all that was seen" (
+  events: List<Event>,
+  seed: Int,
+  noise: Percent,
+) {
+  check_against_ledger(events, seed, noise)
 }
 
-test "they do in long runs too, with many full maps" {
+test "that holds in long runs too, with many full maps" {
   seed = each(0..20)
   var rng = random.new(seed)
   events = List.filled_by(200, _ => {
     who = rng.below(3)
-    match rng.below(24) {
+    match rng.below(28) {
       0 => Event.carry(who, rng.below(3))
-      1 => Event.miscorrect(who, rng.below(3))
-      2 => Event.locate(who)
-      3 => Event.switch_power(who)
-      4 => Event.repeat(who)
+      1 | 2 => Event.miscorrect(who, u8(rng.below(6)), rng.below(3))
+      3 => Event.locate(who)
+      4 => Event.switch_power(who)
+      5 => Event.repeat(who)
+      6 => Event.cut(who)
+      7 => Event.join(who)
       else => Event.drive(Move.all[rng.below(5)], Move.all[rng.below(5)], Move.all[rng.below(5)])
     }
   })
 
-  check_against_ledger(events, seed)
+  check_against_ledger(events, seed, noise: seed % 4 * 10)
 }
