@@ -1,7 +1,7 @@
 // Draws the real maze, and beside it what each robot believes.
 import ./atlas { Atlas }
 import ./body { Body }
-import ./evidence { Thresholds, Verdict, convinces }
+import ./evidence { Reading, Thresholds, Verdict, convinces }
 import ./grid { Square }
 import ./world { World }
 
@@ -24,19 +24,42 @@ fn Window.square(self, column: Int, row: Int) -> Square {
   Square { x: @left + column, y: @top + row }
 }
 
+spec fn Window.shows(self, square: Square) -> Bool {
+  @left <= square.x < @left + @width and @top <= square.y < @top + @height
+}
+
 // A misplaced robot may put itself or its evidence outside the maze, and that's drawn too.
 fn Window.around(world: World) -> Window {
-  var left = 0, top = 0, right = world.maze.width - 1, bottom = world.maze.height - 1
-  for _, body in world.bodies {
-    for square in body.robot.atlas.tallies().by_square.keys() + [body.robot.believed_position()] {
-      left = min(left, square.x)
-      top = min(top, square.y)
-      right = max(right, square.x)
-      bottom = max(bottom, square.y)
-    }
+  claim every _, body in world.bodies, square: Square, reading: Reading {
+    if body.robot.atlas.votes(square, reading) > 0 { result.shows(square) }
   }
 
-  Window { left, top, width: right - left + 1, height: bottom - top + 1 }
+  var window = Window { left: 0, top: 0, width: world.maze.width, height: world.maze.height }
+  for _, body in world.bodies {
+    window.take_in_evidence(body.robot.atlas)
+    window.take_in(body.robot.believed_position())
+  }
+
+  window
+}
+
+fn Window.take_in_evidence(edit self, atlas: Atlas) {
+  claim every square: Square, reading: Reading {
+    if (old self).shows(square) or atlas.votes(square, reading) > 0 { @shows(square) }
+  }
+
+  for square, _ in atlas.tallies().by_square { @take_in(square) }
+}
+
+fn Window.take_in(edit self, square: Square) {
+  claim @shows(square),
+    every other: Square {
+      if (old self).shows(other) { @shows(other) }
+    }
+
+  (right, bottom) = (max(@left + @width, square.x + 1), max(@top + @height, square.y + 1))
+  (left, top) = (min(@left, square.x), min(@top, square.y))
+  self = Window { left, top, width: right - left, height: bottom - top }
 }
 
 fn verdicts(atlas: Atlas, thresholds: Thresholds, window: Window) -> List<List<Verdict>> {
@@ -79,6 +102,8 @@ fn Panel.of_maze(world: World, window: Window) -> Panel {
 }
 
 fn Panel.of_robot(body: Body, thresholds: Thresholds, window: Window) -> Panel {
+  claim result.verdicts == verdicts(body.robot.atlas, thresholds, window)
+
   Panel {
     title: body.robot.name + if body.is_running { "" } else { " (crashed)" },
     verdicts: verdicts(body.robot.atlas, thresholds, window),
@@ -89,19 +114,38 @@ fn Panel.of_robot(body: Body, thresholds: Thresholds, window: Window) -> Panel {
 // The title, a ruler and the rows, all padded to one width.
 fn Panel.lines(self, window: Window) -> List<Text> {
   var lines: List<Text> = [@title, window.ruler()]
-  for row, verdicts_in_row in @verdicts {
-    var line = ""
-    for column, verdict in verdicts_in_row {
-      (first, second) = symbols(verdict)
-      line.push_char(first)
-      line.push_char(@initials.get(window.square(column, row)) else second)
-    }
-
-    lines.push(line)
-  }
+  for row in 0..@verdicts.size { lines.push(@line(row, window)) }
 
   width = widest(lines)
   lines.map(line => line.pad_end(width))
+}
+
+fn Panel.line(self, row: Int, window: Window) -> Text {
+  require 0 <= row < @verdicts.size
+
+  // Each square begins with its verdict's symbol, whoever is standing on it.
+  claim utf8_chars(result).size == 2 * @verdicts[row].size
+  claim every column, verdict in @verdicts[row] {
+    utf8_chars(result)[2 * column] == match verdict {
+      :blocked => '█'
+      :free => '·'
+      :uncertain => '░'
+    }
+  }
+
+  var line = ""
+  for column, verdict in @verdicts[row] {
+    invariant utf8_chars(line).size == 2 * column
+    invariant every done in 0..column {
+      utf8_chars(line)[2 * done] == Int(symbols(@verdicts[row][done]).0)
+    }
+
+    (first, second) = symbols(verdict)
+    line.push_char(first)
+    line.push_char(@initials.get(window.square(column, row)) else second)
+  }
+
+  line
 }
 
 fn Window.ruler(self) -> Text {
