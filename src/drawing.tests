@@ -1,4 +1,5 @@
 import ./body { Leg }
+import ./grid { Offset }
 import ./maze { Maze }
 
 fn corridor(length: Size) -> World {
@@ -38,6 +39,12 @@ test "evidence that's misplaced outside the maze is drawn" {
     " 1 ████·a· · · ██   ██████░░░░░░░░",
     " 2 ██████████████   ░░░░░░░░░░░░░░",
   ]
+}
+
+test "a robot that thinks it's outside the maze is drawn there, even if it has seen nothing" {
+  var world = corridor(4)
+  world.body("ada").robot.travel(Offset { south: 2 })
+  expect draw(world, Thresholds {}).last() == "3 ████████████    ░░░a░░░░░░░░"
 }
 
 test "panels that don't fit the page go below, and robots on one square are a plus" {

@@ -42,6 +42,21 @@ test "an observation reaches a robot that's out of range, but only while the rel
   expect world.sightings() == [1, 0, 0]
 }
 
+test "a robot that's down neither asks, answers nor hears what was already on its way" {
+  var world = three_robots()
+  world.body("ada").extend_route([Leg { move: :look, times: 1 }])
+  world.wait(each(0, 2))
+  world.crash("bob")
+  from_bob = world.radio.recording("bob", "ada")
+  world.wait(1)  // Its last announcement may still be answered.
+  to_bob = world.radio.recording("ada", "bob")
+
+  world.wait(10)
+  expect world.radio.recording("bob", "ada") == from_bob
+  expect world.radio.recording("ada", "bob") == to_bob
+  expect world.sightings() == [1, 0, 1]
+}
+
 test "a correction spreads from a robot that lost the map in a crash, even if its author is down" {
   var world = three_robots()
   world.body("ada").extend_route([Leg { move: :look, times: 2 }])
