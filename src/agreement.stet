@@ -143,12 +143,5 @@ proof fn same_maps_give_same_scores(a: Atlas, b: Atlas) {
   require every id: MapId { a.maps.get(id) == b.maps.get(id) }
   claim have_same_scores(a, b)
 
-  prove a.maps == b.maps
-
   permutation_of_equal_maps(a.maps, b.maps)
-  prove every square: Square, reading: Reading {
-    a.votes(square, reading) == b.votes(square, reading)
-  } by {
-    permutation_sum(a.maps.values(), b.maps.values(), map => map.value.votes(square, reading))
-  }
 }
