@@ -100,22 +100,43 @@ simulate. Five robots took 0.4 s for 1,000 moves each, and a minute and 150 MB f
 
 ## What's proved and what's tested
 
-Proved, for every call that returns:
-- A robot's tally for a square counts each observation in the maps that it holds exactly once, and it
-  never holds two copies of a map. A copy that it already holds changes nothing, and nor does an echo
-  of its own map.
-- When a robot corrects a map, or hears a new correction, all the evidence of the copy that it held
-  leaves the old squares, the corrected copy's counts once, and no other map's evidence moves.
-- Once a robot has heard a correction, it never again holds a copy from before it, even after a crash.
-- Only recording a scan changes a robot's own observations, and that only adds to them.
-- The verdict that a robot's drawing is given for a square is uncertain exactly when the square has
-  too few observations or too small a majority. An unseen square or a tie is uncertain under any
-  settings. Turning the verdicts into characters is only tested.
-- A peer's answer to an announcement has all its maps that were news to the robot when it announced.
+The proofs are about a robot's own rules, and the rows that are printed from its maps. They speak of
+calls that return.
+
+Proved:
+- **Counting once.** Each observation in a scan adds one vote, on the square that the robot thinks it
+  saw, even if the scan begins a new map. A robot's tally for a square counts each observation in the
+  maps that it holds exactly once, and it never holds two copies of a map. A copy that it already
+  holds changes nothing, and nor does an echo of its own map.
+- **Correcting.** When a robot corrects a map, or receives a newly corrected copy, all the evidence of
+  the copy that it held leaves the old squares, the corrected copy's counts once, and no other map's
+  evidence moves. If it only hears of the correction, it drops its copy and no other.
+- **Retracting for good.** Once a robot has heard a correction, it never again holds a copy from
+  before it, even after a crash.
+- **A robot's own maps.** It always holds all of them. Only a scan changes their observations, and
+  that only adds to the latest. Only a correction moves one, and only the one that it names. Crashing,
+  announcing and receiving never panic.
+- **Uncertain squares.** In a row of a robot's drawing, a square begins with `░` exactly when it has
+  too few observations or too small a majority, and otherwise with the majority's symbol. A row of
+  `score` has the right counts, score and verdict. An unseen square or a tie is uncertain under any
+  settings. The area that's drawn includes every square that any robot has evidence for.
+- **Agreeing** (src/agreement.stet). A robot ends up with the same scores in whatever order it hears
+  some copies, and however often. Two robots have the same scores once each in turn has had an
+  announcement answered in full, with nothing else happening meanwhile, and neither has gone back to
+  an earlier version of any map. Both proofs assume that two copies with one version are the same,
+  and the second that no peer is ahead of a map's author.
 
 Only tested:
-- That robots end up agreeing. Generated runs with crashes, cut links, corrections and a bad radio
-  are compared with a plain count of what was really seen.
-- That a scan is recorded whole, and in the right place. Robots are compared with a model after every
-  step, under a network that delivers any old message at any time.
-- The sensor, the radio, reading scripts, and the layout of the output.
+- That robots get to agree over a radio that stays bad, or through a relay, and that the two
+  assumptions above hold across a whole run. Generated runs have noise, crashes, cut links and
+  corrections of any map. After every tick, each copy and each square's tally is compared with a plain
+  record of what was really seen. Robots are also compared with a model, under a network that
+  delivers any old message at any time.
+- That the simulation gives each robot each scan once, and the right moves and corrections, and that a
+  robot that's down neither sends nor hears.
+- That `draw` and `score` use the script's settings, and put the proved rows under the right name,
+  ruler and row number. Their output is read back in generated runs.
+- The sensor, the radio and reading scripts.
+
+Checked at run time, by a panic: that coordinates and counts don't overflow, and that `locate` only
+looks up maps that the robot has made.
