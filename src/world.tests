@@ -80,6 +80,30 @@ test "a correction spreads from a robot that lost the map in a crash, even if it
   expect world.body("cy").robot.atlas.tallies().at(starts[2]) == Tally { free: 2 }
 }
 
+test "a robot that hears of a correction stops showing and relaying the old copy at once" {
+  var world = three_robots()
+  world.cut("ada", "cy")
+  world.cut("bob", "cy")
+  world.body("ada").extend_route([Leg { move: :look, times: 2 }])
+  world.wait(10)
+  world.cut("ada", "bob")
+  world.wait(10)
+  _ = world.correct("ada", 1, starts[2])
+  expect world.sightings() == [0, 2, 0]
+
+  // The link lasts long enough for ada's announcement, but not for the corrected map.
+  world.join("ada", "bob")
+  world.wait(1)
+  world.cut("ada", "bob")
+  world.join("bob", "cy")
+  world.wait(10)
+  expect world.sightings() == [0, 0, 0]
+
+  world.join("ada", "bob")
+  world.wait(10)
+  expect world.body("cy").robot.atlas.tallies().at(starts[2]) == Tally { free: 2 }
+}
+
 type Who = Int where 0 <= it <= 2
 
 type Event =
