@@ -36,6 +36,29 @@ pub fn order_is_ignored(
   proof_only(have_same_scores(first.atlas, second.atlas))
 }
 
+// One announcement retracts all that its sender knows to be misplaced, even if no map gets through.
+pub fn corrections_are_passed_on(sender: Robot, peer: Robot) -> ProofOnly<Bool> {
+  claim result
+
+  var listener = copy peer
+  _ = listener.receive(sender.announcement())
+  proof_only(
+    every id: MapId {
+      id.author == peer.name
+        or has_retracted(listener.atlas, id, sender.atlas.latest_correction(id))
+    }
+  )
+}
+
+// Whether an atlas has no copy of a map from before that correction, and would refuse one.
+spec fn has_retracted(atlas: Atlas, id: MapId, correction: Int) -> Bool {
+  every map: Frozen<LocalMap> {
+    if map.id == id and map.corrections < correction {
+      atlas.maps.get(id) != map and not atlas.is_news(map.value)
+    }
+  }
+}
+
 // Whatever happened before, two robots agree once each has had an announcement answered in full.
 pub fn one_exchange_is_enough(a: Robot, b: Robot) -> ProofOnly<Bool> {
   proved require a.name != b.name
