@@ -31,8 +31,9 @@
 - A robot with no route left doesn't scan, but still relays. A crashed robot's route waits for it.
 - A move into a wall fails, the robot knows that it did, and it still scans. Everything beyond the
   maze's edge is blocked. Robots neither block nor see each other.
-- A robot passes on a correction even if it lost the map in a crash. Its peers then drop their
-  earlier copies, and have none of that map's evidence until the corrected one reaches them.
+- A robot announces every correction that it knows of, even if it lost the map in a crash. Peers that
+  hear it drop their earlier copies, and have none of that map's evidence until the corrected one
+  reaches them.
 - Robots trust their peers not to forge or alter maps.
 - A message takes at least a tick. Range and cut links apply when it's sent, and it's lost if it
   arrives while its receiver is down.

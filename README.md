@@ -92,8 +92,9 @@ The other modules simulate its surroundings and run the script.
 
 Robots never exchange scores. A local map has an id and a version, only its author changes it, and
 each robot keeps the latest copy that it has heard. On every tick a robot announces which versions it
-has, and its peers answer with what it lacks. It also announces the corrections of maps that it lost in
-a crash, so that its peers drop their retracted copies. Scores are added up afresh from the copies.
+has, and its peers answer with what it lacks. It also announces every correction that it knows of, so
+that its peers drop their retracted copies without waiting for the new ones. Scores are added up
+afresh from the copies.
 
 An announcement lists every map, so a route that's twice as long takes about four times as long to
 simulate. Five robots took 0.4 s for 1,000 moves each, and a minute and 150 MB for 14,000.

@@ -93,12 +93,10 @@ spec fn is_not_behind_on_own_maps(author: Robot, peer: Robot) -> Bool {
 fn ask(edit asker: Robot, edit peer: Robot) {
   claim asker.name == old asker.name and peer.name == old peer.name
 
-  // The peer learns of the corrections whose maps the asker has lost.
+  // The peer learns of the corrections that the asker knows, and drops its earlier copies.
   claim every id: MapId {
     correction = (old asker).atlas.latest_correction(id)
-    if id.author != peer.name
-        and not (old asker).atlas.maps.has(id)
-        and correction > (old peer).atlas.latest_correction(id) {
+    if id.author != peer.name and correction > (old peer).atlas.latest_correction(id) {
       progress(peer.atlas, id) == (correction, -1)
     } else {
       know_the_same(peer.atlas, (old peer).atlas, id)

@@ -111,21 +111,21 @@ pub fn Atlas.version_of(self, id: MapId) -> Version? {
 pub data Summary {
   // Which version of each map an atlas holds.
   versions: Map<MapId, Version>,
-  // The latest correction of each corrected map that it doesn't hold. It refuses the earlier copies
-  // and has none to replace them with, so peers can only agree with it by dropping theirs.
+  // The latest correction of each corrected map, whether it's held or not. Peers drop their earlier
+  // copies on hearing this, since the corrected one may never reach them.
   retractions: Map<MapId, Size>,
 }
 
 pub spec fn Summary.describes(self, atlas: Atlas) -> Bool {
   every id: MapId {
-    if atlas.maps.get(id) is some(map) {
-      @versions.get(id) is some(version)
-        and version.corrections == map.corrections
-        and version.observations == map.observations.size
-        and not @retractions.has(id)
-    } else {
-      not @versions.has(id) and (@retractions.get(id) else 0) == atlas.latest_correction(id)
-    }
+    (@retractions.get(id) else 0) == atlas.latest_correction(id)
+      and if atlas.maps.get(id) is some(map) {
+        @versions.get(id) is some(version)
+          and version.corrections == map.corrections
+          and version.observations == map.observations.size
+      } else {
+        not @versions.has(id)
+      }
   }
 }
 
@@ -136,12 +136,7 @@ pub fn Atlas.summary(self) -> Summary {
   var versions = Map<MapId, Version>()
   for id, map in @maps { versions[id] = map.value.version() }
 
-  var retractions = Map<MapId, Size>()
-  for id, corrections in @corrections_heard {
-    if not @maps.has(id) { retractions[id] = corrections }
-  }
-
-  Summary { versions, retractions }
+  Summary { versions, retractions: @corrections_heard }
 }
 
 pub fn Summary.lacks(self, map: LocalMap) -> Bool {

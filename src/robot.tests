@@ -94,9 +94,11 @@ fn ModelRobot.hear(edit self, key: (Int, Int), snapshot: Snapshot) {
   @heard[key] = snapshot
 }
 
-// When each map that the robot has lost was last corrected.
-fn ModelRobot.lost(self) -> List<((Int, Int), Int)> {
-  @corrected_at.map((key, time) => (key, time)).filter(((key, _)) => not @heard.has(key))
+// When each map was last corrected, as far as the robot knows.
+fn ModelRobot.corrections(self, who: Int) -> Map<(Int, Int), Int> {
+  var known = copy @corrected_at
+  for index, snapshot in @own { known[(who, index)] = snapshot.corrected_at }
+  known
 }
 
 fn ModelRobot.hear_of_correction(edit self, key: (Int, Int), time: Int) {
@@ -124,7 +126,7 @@ fn ModelRobot.tallies(self) -> Map<Square, Tally> {
 }
 
 data Sent { author: Int, index: Int, message: Message, snapshot: Snapshot }
-data Announced { message: Message, lost: List<((Int, Int), Int)> }
+data Announced { message: Message, corrections: Map<(Int, Int), Int> }
 
 fn check_against_model(steps: [Step]) {
   var robots = ["ada", "bob", "cy"].map(name => Robot(name, column(0)))
@@ -164,12 +166,13 @@ fn check_against_model(steps: [Step]) {
         }
       }
       :announce(who) => {
-        announced.push(Announced { message: robots[who].announcement(), lost: models[who].lost() })
+        corrections = models[who].corrections(who)
+        announced.push(Announced { message: robots[who].announcement(), corrections })
       }
       :overhear(who, age) => if not announced.is_empty() {
         chosen = announced[announced.size - 1 - Int(age) % announced.size]
         _ = robots[who].receive(chosen.message)
-        for (key, corrected_at) in chosen.lost {
+        for key, corrected_at in chosen.corrections {
           if key.0 != who { models[who].hear_of_correction(key, corrected_at) }
         }
       }
