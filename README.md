@@ -97,12 +97,14 @@ that its peers drop their retracted copies without waiting for the new ones. Sco
 afresh from the copies.
 
 An announcement lists every map, so a route that's twice as long takes about four times as long to
-simulate. Five robots took 0.4 s for 1,000 moves each, and a minute and 150 MB for 14,000.
+simulate. Five robots took under a second for 1,000 moves each, and 50 s and 110 MB for 14,000. Twice
+as many robots take about eight times as long, and thirty took 9 s for 500 moves each. A long `delay`
+costs memory: at 1,000 ticks, five robots with 1,000 moves each needed 600 MB.
 
 ## What's proved and what's tested
 
-The proofs are about a robot's own rules, and the rows that are printed from its maps. They speak of
-calls that return.
+The proofs are about a robot's own rules, and the rows that are printed from its maps. They don't
+rule out a panic unless they say so.
 
 Proved:
 - **Counting once.** Each observation in a scan adds one vote, on the square that the robot thinks it
@@ -111,9 +113,11 @@ Proved:
   holds changes nothing, and nor does an echo of its own map.
 - **Correcting.** When a robot corrects a map, or receives a newly corrected copy, all the evidence of
   the copy that it held leaves the old squares, the corrected copy's counts once, and no other map's
-  evidence moves. If it only hears of the correction, it drops its copy and no other.
-- **Retracting for good.** Once a robot has heard a correction, it never again holds a copy from
-  before it, even after a crash.
+  evidence moves.
+- **Retracting for good.** An announcement passes on every correction that its sender knows of. A
+  robot that hears it drops its copies from before those corrections, and no others. Once it has
+  heard a correction, from an announcement or a copy, it never again holds an earlier copy, even
+  after a crash. Until then, it still takes and relays such copies.
 - **A robot's own maps.** It always holds all of them. Only a scan changes their observations, and
   that only adds to the latest. Only a correction moves one, and only the one that it names. Crashing,
   announcing and receiving never panic.
@@ -135,8 +139,8 @@ Only tested:
   delivers any old message at any time.
 - That the simulation gives each robot each scan once, and the right moves and corrections, and that a
   robot that's down neither sends nor hears.
-- That `draw` and `score` use the script's settings, and put the proved rows under the right name,
-  ruler and row number. Their output is read back in generated runs.
+- That `draw` and `score` use the script's settings, and put each symbol and row under the right
+  name, column and row number. Their output is read back in generated runs.
 - The sensor, the radio and reading scripts.
 
 Checked at run time, by a panic: that coordinates and counts don't overflow, and that `locate` only
