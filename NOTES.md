@@ -10,6 +10,12 @@
   simulator or the script supplies the right position. Robots don't match scans themselves.
 - **What survives a crash?** For now, a robot keeps its own local maps, where it thinks it is, and
   the number of the latest correction that it has heard for each map. It loses its peers' maps.
+- **Should correcting a map also move the later maps that were measured from it?** For now it doesn't.
+  A carried robot that makes over eight scans has several misplaced maps. `correct` on the first
+  leaves the rest on the wrong squares, and the robot still lost, with no warning. `locate` mends all.
+- **How large may a run be?** For now there's no limit, and time grows much faster than the script
+  (README.md has figures). Announcing only what has changed would cure that, but robots would have to
+  keep track of what each peer has heard.
 
 ## Rules that must always hold
 1. An observation counts exactly once, however many robots relay it and however often.
