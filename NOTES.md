@@ -1,21 +1,7 @@
 # Notes
 
 ## Open questions about the spec
-- **How little is "too little", and how close is "closely balanced"?** For now, a square needs 2
-  observations, and 70% of its observations have to agree. A script can change both numbers, but
-  never so that an unseen square or a tie is decided.
-- **Does a position include a heading?** For now it doesn't. Robots have a compass, so a correction
-  slides a local map and never turns it.
-- **How does a robot discover that it was misplaced?** For now the script says when, and the
-  simulator or the script supplies the right position. Robots don't match scans themselves.
-- **What survives a crash?** For now, a robot keeps its own local maps, where it thinks it is, and
-  the number of the latest correction that it has heard for each map. It loses its peers' maps.
-- **Should correcting a map also move the later maps that were measured from it?** For now it doesn't.
-  A carried robot that makes over eight scans has several misplaced maps. `correct` on the first
-  leaves the rest on the wrong squares, and the robot still lost, with no warning. `locate` mends all.
-- **How large may a run be?** For now there's no limit, and time grows much faster than the script
-  (README.md has figures). Announcing only what has changed would cure that, but robots would have to
-  keep track of what each peer has heard.
+There are none.
 
 ## Rules that must always hold
 1. An observation counts exactly once, however many robots relay it and however often.
@@ -26,8 +12,16 @@
 5. No crash and no message loses or changes a robot's own observations.
 6. Robots that can reach each other for long enough end up with the same scores, whatever the radio
    lost, repeated or reordered before.
+7. An exploring robot's choice never depends on the real maze, where it really is, or evidence that
+   it doesn't hold now, such as retracted evidence.
+8. An exploring robot only tries to step onto a square that it shows as free.
+9. A stretch of exploring never exceeds its moves, and ends early only if there's no lookout.
 
 ## Other rules
+- A position has no heading. Robots have a compass, so a correction slides a map and never turns it.
+- The script says when a robot discovers that it was misplaced. Robots don't match scans themselves.
+- In a crash, a robot keeps its own local maps, where it thinks it is, and the number of the latest
+  correction that it has heard for each map.
 - A local map holds eight scans. Its position is the square where the robot thought it was when it
   began the map.
 - A robot also begins a new map when it's carried or restarted, so no map mixes evidence from before
@@ -35,6 +29,13 @@
 - Correcting a robot's latest map also moves where it thinks it is. Correcting an earlier one doesn't,
   and leaves the later maps where they are. `correct` only takes a position inside the maze.
 - A robot with no route left doesn't scan, but still relays. A crashed robot's route waits for it.
+- `explore` adds a stretch to the route. On each of its ticks, before it hears any message, the robot
+  heads for the nearest lookout: a square that it can reach in its own drawing, from which it would
+  scan an uncertain square or, failing that, a wall with a score below 5. On a lookout, it looks.
+- Between equally good steps, the first robot added prefers N, E, S, W, and each later one begins one
+  further around.
+- A stretch ends on its last move, or spends a tick finding that there's no lookout. It prints a line
+  either way, and never reopens. A stretch of 0 adds nothing. A crashed robot's waits, with its count.
 - A move into a wall fails, the robot knows that it did, and it still scans. Everything beyond the
   maze's edge is blocked. Robots neither block nor see each other.
 - A robot announces every correction that it knows of, even if it lost the map in a crash. Peers that
@@ -49,3 +50,4 @@
 - A robot's name is ASCII letters and digits, and begins with a letter.
 - A line that can't be read stops the script before anything runs. A command that can't be done,
   such as crashing a robot that's down, stops it at that line.
+- A run has no size limit.

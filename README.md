@@ -66,7 +66,7 @@ a comment. Time only passes in `run`.
 | `run [TICKS]` | Runs that long, or until the running robots finish their routes. Allow more ticks for the news to spread. |
 | `carry NAME X Y` | Moves a robot without telling it where to. |
 | `locate NAME` | The robot learns where its maps really are, and corrects those that are out of place. |
-| `correct NAME MAP X Y` | The robot gives one of its maps that position, rightly or wrongly. |
+| `correct NAME MAP X Y` | The robot gives one of its maps that position, rightly or wrongly. No other map moves, and a map holds eight scans, so use `locate` after a longer misplaced trip. |
 | `crash NAME`, `restart NAME` | The robot goes down and loses its peers' maps, or comes back. |
 | `cut NAME NAME`, `join NAME NAME` | Breaks or mends the radio link between two robots. |
 | `repeat SENDER RECEIVER` | Delivers again every map that one has ever sent the other. |
