@@ -1,17 +1,9 @@
 // A robot's simulated hardware, which drives it along a route and knows where it really is.
 import random { Rng }
 import ./chance { Percent }
-import ./grid { Offset, Square }
+import ./grid { Move, Square }
 import ./maze { Maze }
 import ./robot { Correction, Robot }
-
-pub table Move | letter: Str | step: Offset {
-  north        | "N"         | Offset { south: -1 }
-  east         | "E"         | Offset { east: 1 }
-  south        | "S"         | Offset { south: 1 }
-  west         | "W"         | Offset { east: -1 }
-  look         | "L"         | Offset {}
-}
 
 pub data Leg { move: Move, times: Size }
 

@@ -22,3 +22,11 @@ pub fn Offset.plus(self, other: Offset) -> Offset {
 pub fn Square.distance_to(self, other: Square) -> Int {
   (@x - other.x).abs() + (@y - other.y).abs()
 }
+
+pub table Move | letter: Str | step: Offset {
+  north        | "N"         | Offset { south: -1 }
+  east         | "E"         | Offset { east: 1 }
+  south        | "S"         | Offset { south: 1 }
+  west         | "W"         | Offset { east: -1 }
+  look         | "L"         | Offset {}
+}

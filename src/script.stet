@@ -1,8 +1,8 @@
 // Reads a script, which has the rows of a maze and then a command on each line.
-import ./body { Leg, Move }
+import ./body { Leg }
 import ./chance { Percent }
 import ./evidence { Majority, MinObservations }
-import ./grid { Square }
+import ./grid { Move, Square }
 import ./maze { Maze }
 
 pub data Script { maze: Maze = Maze {}, steps: List<Step> = [] }

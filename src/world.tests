@@ -1,6 +1,7 @@
 import random { Rng }
-import ./body { Leg, Move }
+import ./body { Leg }
 import ./evidence { Reading, Tally }
+import ./grid { Move }
 import ./local_map { MapId }
 import ./radio { Conditions }
 
