@@ -36,6 +36,7 @@ There are none.
   further around.
 - A stretch ends on its last move, or spends a tick finding that there's no lookout. It prints a line
   either way, and never reopens. A stretch of 0 adds nothing. A crashed robot's waits, with its count.
+- The count in that line has no commas, as in `after 1482 moves`.
 - A move into a wall fails, the robot knows that it did, and it still scans. Everything beyond the
   maze's edge is blocked. Robots neither block nor see each other.
 - A robot announces every correction that it knows of, even if it lost the map in a crash. Peers that

@@ -1,37 +1,72 @@
 // A robot's simulated hardware, which drives it along a route and knows where it really is.
 import random { Rng }
 import ./chance { Percent }
+import ./evidence { Thresholds }
 import ./grid { Move, Square }
+import ./lookout { View }
 import ./maze { Maze }
 import ./robot { Correction, Robot }
+import ./stretch { Ending, Stretch }
 
 pub data Leg { move: Move, times: Size }
+
+type Stage = leg(Leg) | stretch(Stretch)
 
 pub type Body {
   pub robot: Robot,
   pub readonly position: Square,
   pub readonly is_running: Bool = true,
-  route: Deque<Leg> = Deque(),
+  index: Size,  // How many robots were added before it.
+  route: Deque<Stage> = Deque(),
   sensor: Rng,
   map_positions: List<Square>,  // Where each of the robot's maps really began.
 }
 
-pub fn Body.new(name: Str, position: Square, take sensor: Rng) -> Body {
-  Body { robot: Robot(name, position), position, sensor, map_positions: [position] }
+pub fn Body.new(name: Str, index: Size, position: Square, take sensor: Rng) -> Body {
+  Body { robot: Robot(name, position), position, index, sensor, map_positions: [position] }
 }
 
 pub fn Body.extend_route(edit self, legs: [Leg]) {
   for leg in legs {
-    if leg.times > 0 { @route.push_back(leg) }
+    if leg.times > 0 { @route.push_back(:leg(leg)) }
   }
+}
+
+pub fn Body.add_stretch(edit self, moves: Size) {
+  if moves > 0 { @route.push_back(:stretch(Stretch(moves))) }
 }
 
 pub fn Body.is_driving(self) -> Bool { @is_running and not @route.is_empty() }
 
-// Makes the route's next move, unless a wall is in the way, and then scans.
-pub fn Body.drive(edit self, maze: Maze, noise: Percent) {
-  if not @is_driving() { return }
-  step = @next_move().step
+// Spends a tick on the route, and says if that ended a stretch.
+pub fn Body.drive(edit self, maze: Maze, noise: Percent, thresholds: Thresholds) -> Ending? {
+  if not @is_driving() { return none }
+  (picked, ending) = @next_move(thresholds)
+  if picked is some(move) { @make_move(move, maze, noise) }
+  ending
+}
+
+fn Body.next_move(edit self, thresholds: Thresholds) -> (Move?, Ending?) {
+  match edit @route[0] {
+    :leg(leg) => {
+      move = leg.move
+      leg.times -= 1
+      if leg.times == 0 { _ = @route.pop_front() }
+      (move, none)
+    }
+    :stretch(stretch) => {
+      tallies = @robot.atlas.tallies()
+      picked = View { tallies, thresholds, position: @robot.believed_position() }.pick_move(@index)
+      ending = stretch.count(picked)
+      if ending is not none { _ = @route.pop_front() }
+      (picked, ending)
+    }
+  }
+}
+
+// Moves, unless a wall is in the way, and then scans.
+fn Body.make_move(edit self, move: Move, maze: Maze, noise: Percent) {
+  step = move.step
   if maze.free.has(@position.plus(step)) {
     @position = @position.plus(step)
     @robot.travel(step)
@@ -39,13 +74,6 @@ pub fn Body.drive(edit self, maze: Maze, noise: Percent) {
 
   @robot.record(maze.scan(@position, noise, edit @sensor))
   @note_new_map()
-}
-
-fn Body.next_move(edit self) -> Move {
-  move = @route[0].move
-  @route[0].times -= 1
-  if @route[0].times == 0 { _ = @route.pop_front() }
-  move
 }
 
 fn Body.note_new_map(edit self) {

@@ -10,6 +10,10 @@ fn corridor(length: Size) -> World {
   world
 }
 
+fn World.finish_routes(edit self) {
+  while @is_anyone_driving() { _ = @tick(Thresholds {}) }
+}
+
 test "squares that were seen once, or never, are uncertain, even under the robot" {
   var world = corridor(4)
   expect draw(world, Thresholds {})[3] == "1 ██·a· · · ██    ░░░a░░░░░░░░"

@@ -30,6 +30,10 @@ test "a command that can't be done stops the run, and names its line" with scena
   (command, message) = each(
     ("crash", "expected crash NAME"),
     ("route cy N", "there's no robot called cy"),
+    ("explore ada", "expected explore NAME MOVES"),
+    ("explore ada 1 2", "expected explore NAME MOVES"),
+    ("explore ada far", "expected a number, not far"),
+    ("explore cy 0", "there's no robot called cy"),
     ("robot ada 1 0", "there's already a robot called ada"),
     ("robot cy 3 0", "(3, 0) isn't a free square of the maze"),
     ("carry ada -1 0", "(-1, 0) isn't a free square of the maze"),

@@ -11,6 +11,7 @@ pub data Step { line_number: Int, command: Command }
 pub type Command =
   | robot(name: Text, start: Square)
   | route(name: Text, legs: List<Leg>)
+  | explore(name: Text, moves: Size)
   | run(ticks: Size?)
   | carry(name: Text, to: Square)
   | locate(name: Text)
@@ -44,6 +45,7 @@ table Verb | operands: Str {
   robot    | "NAME X Y"
   route    | "NAME MOVE..."
   run      | "[TICKS]"
+  explore  | "NAME MOVES"
   carry    | "NAME X Y"
   locate   | "NAME"
   correct  | "NAME MAP X Y"
@@ -107,6 +109,7 @@ fn parse_command(words: [Str]) -> Command {
   match (verb, words[1..]) {
     (:robot, [name, x, y]) => :robot(parse_name(name), parse_square(x, y))
     (:route, [name, _, ..]) => :route(name, words[2..].map(parse_leg))
+    (:explore, [name, moves]) => :explore(name, parse_count(moves))
     (:run, []) => :run(none)
     (:run, [ticks]) => :run(parse_count(ticks))
     (:carry, [name, x, y]) => :carry(name, parse_square(x, y))

@@ -34,7 +34,7 @@ test "a bad command is told what was expected" {
 }
 
 test "numbers are checked against their ranges" {
-  expect mistake_in(".\n{each("run ", "route ada E", "set delay ")}-1")
+  expect mistake_in(".\n{each("run ", "route ada E", "explore ada ", "set delay ")}-1")
     == "2: expected a count from 0 to 2^56"
   expect mistake_in(".\nset loss 101") == "2: expected a percentage from 0 to 100"
   expect mistake_in(".\nset majority 50") == "2: expected a percentage from 51 to 100"

@@ -4,6 +4,7 @@ import ./evidence { Thresholds }
 import ./reports
 import ./robot { Correction }
 import ./script { Adjustment, Command, Mistake }
+import ./stretch { Ending }
 import ./world { World }
 
 type Session { world: World, thresholds: Thresholds = Thresholds {} }
@@ -24,8 +25,9 @@ fn Session.perform(edit self, command: Command, print: fn(Str)) {
   match command {
     :robot(name, start) => @world.add_robot(name, start)
     :route(name, legs) => @world.body(name).extend_route(legs)
-    :run(none) => @world.finish_routes()
-    :run(some(ticks)) => for _ in 0..ticks { @world.tick() }
+    :explore(name, moves) => @world.body(name).add_stretch(moves)
+    :run(none) => while @world.is_anyone_driving() { @tick(print) }
+    :run(some(ticks)) => for _ in 0..ticks { @tick(print) }
     :set(adjustment) => @adjust(adjustment)
     :carry(name, to) => {
       @world.carry(name, to)
@@ -75,6 +77,10 @@ fn Session.perform(edit self, command: Command, print: fn(Str)) {
   }
 }
 
+fn Session.tick(edit self, print: fn(Str)) {
+  for (name, ending) in @world.tick(@thresholds) { print(@event(describe_ending(name, ending))) }
+}
+
 fn Session.adjust(edit self, adjustment: Adjustment) {
   match adjustment {
     :noise(chance) => @world.noise = chance
@@ -92,6 +98,16 @@ fn Session.event(self, what: Str) -> Text { "tick {@world.radio.now}: {what}" }
 fn describe(correction: Correction) -> Text {
   Correction { id, from, to } = correction
   "{id.author} moves its map {id.number} from {from} to {to}"
+}
+
+fn describe_ending(name: Str, ending: Ending) -> Text {
+  (what, moves) = match ending {
+    :out_of_moves(made) => ("stops exploring", made)
+    :no_lookout(made) => ("finds nothing more to explore", made)
+  }
+
+  noun = if moves == 1 { "move" } else { "moves" }
+  "{name} {what}, after {moves} {noun}"
 }
 
 fn print_block(heading: Str, lines: [Text], print: fn(Str)) {

@@ -1,10 +1,12 @@
 // The simulation: a maze, the robots in it and the radio between them.
 import ./body { Body }
 import ./chance { Percent }
+import ./evidence { Thresholds }
 import ./grid { Square }
 import ./maze { Maze }
 import ./radio { Packet, Radio }
 import ./robot { Correction }
+import ./stretch { Ending }
 
 pub type World {
   pub readonly maze: Maze,
@@ -61,7 +63,7 @@ fn World.check_pair(self, a: Str, b: Str) {
 pub fn World.add_robot(edit self, name: Str, start: Square) {
   if @bodies.has(name) { fail Refusal.name_taken(name) }
   @check_free(start)
-  @bodies[name] = Body(name, start, chance.for_sensor(@seed, @bodies.size))
+  @bodies[name] = Body(name, @bodies.size, start, chance.for_sensor(@seed, @bodies.size))
 }
 
 pub fn World.carry(edit self, name: Str, to: Square) {
@@ -121,15 +123,19 @@ pub fn World.repeat(edit self, sender: Str, receiver: Str) -> Repeated {
 }
 
 // Each running robot moves and scans, hears what has arrived, and then announces what it has.
-pub fn World.tick(edit self) {
-  for _, edit body in @bodies { body.drive(@maze, @noise) }
+// Returns the stretches that ended, with their robots' names.
+pub fn World.tick(edit self, thresholds: Thresholds) -> List<(Text, Ending)> {
+  var endings = List<(Text, Ending)>()
+  for name, edit body in @bodies {
+    if body.drive(@maze, @noise, thresholds) is some(ending) { endings.push((name, ending)) }
+  }
+
   for packet in @radio.tick() { @deliver(packet) }
   for name in @bodies.keys() { @announce(name) }
+  endings
 }
 
-pub fn World.finish_routes(edit self) {
-  while @bodies.any((_, body) => body.is_driving()) { @tick() }
-}
+pub fn World.is_anyone_driving(self) -> Bool { @bodies.any((_, body) => body.is_driving()) }
 
 fn World.deliver(edit self, packet: Packet) {
   edit body = @bodies[packet.receiver]

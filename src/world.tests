@@ -18,7 +18,7 @@ fn three_robots(seed: Int = 1) -> World {
 }
 
 fn World.wait(edit self, ticks: Int) {
-  for _ in 0..ticks { @tick() }
+  for _ in 0..ticks { _ = @tick(Thresholds {}) }
 }
 
 // How many observations each robot has of the square where ada starts.
@@ -274,7 +274,7 @@ fn Trial.check_robot(edit self, who: Int) {
 
 fn Trial.step(edit self, event: Event) {
   @undergo(event) catch :crashed(_) {}
-  @world.tick()
+  @world.wait(1)
   for who in 0..3 { @check_robot(who) }
 }
 
