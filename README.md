@@ -8,6 +8,7 @@ back by publishing a new position for the map.
     stet build
     tmp/main examples/club.txt
     tmp/main --seed 7 examples/club.txt
+    tmp/main examples/explore.txt
 
 With no file, it reads the script from standard input. The same script and seed give the same run. It
 exits with 1 for a mistake in the script, and with 2 for a bad option or a file that it can't read.
@@ -63,7 +64,8 @@ a comment. Time only passes in `run`.
 |-|-|
 | `robot NAME X Y` | Adds a robot. |
 | `route NAME MOVE...` | Adds to its route. `N`, `E`, `S` and `W` move, `L` stays and looks, and `E3` is three moves. A robot makes one move a tick, and then scans its square and the eight around it. |
-| `run [TICKS]` | Runs that long, or until the running robots finish their routes. Allow more ticks for the news to spread. |
+| `explore NAME MOVES` | Adds to its route a stretch of at most that many moves, which the robot picks itself. |
+| `run [TICKS]` | Runs that long, or until the running robots finish their routes, stretches included. Allow more ticks for the news to spread. |
 | `carry NAME X Y` | Moves a robot without telling it where to. |
 | `locate NAME` | The robot learns where its maps really are, and corrects those that are out of place. |
 | `correct NAME MAP X Y` | The robot gives one of its maps that position, rightly or wrongly. No other map moves, and a map holds eight scans, so use `locate` after a longer misplaced trip. |
@@ -85,10 +87,30 @@ a comment. Time only passes in `run`.
 | `evidence` | 2 | How many observations it takes to decide a square, from 1 up |
 | `majority` | 70 | The percentage of them that have to agree, from 51 to 100 |
 
+## Exploring
+
+In examples/explore.txt, a team maps a maze with no written routes. On each tick of a stretch, a robot
+decides afresh, by where it thinks it is and what its own drawing would show:
+
+1. It can reach its own square, and any that it can get to by steps onto squares shown as free.
+2. A *lookout* is a reachable square from which it would scan an uncertain square. If there's none,
+   it's one from which it would scan a doubtful wall: a square shown as blocked with a score below 5.
+3. On a lookout, it stays and looks. Otherwise it takes the first step of a shortest path to a nearest
+   one. Between equal steps, the first robot added prefers N, E, S, W, the second E, S, W, N, and so on.
+
+Looking, or bumping into a wall, counts as a move. A stretch ends on its last move, or spends a tick
+finding that there's no lookout, and the route goes on at the next tick:
+
+    tick 8: ada stops exploring, after 8 moves
+    tick 14: ada finds nothing more to explore, after 13 moves
+
+If `noise` leaves too few right readings to make a `majority`, a robot may spend all of its moves
+looking at one square.
+
 ## How it works
 
-The rules that a robot follows are in src/robot.stet, atlas.stet, local_map.stet and evidence.stet.
-The other modules simulate its surroundings and run the script.
+The rules that a robot follows are in src/robot.stet, atlas.stet, local_map.stet, evidence.stet,
+lookout.stet and stretch.stet. The other modules simulate its surroundings and run the script.
 
 Robots never exchange scores. A local map has an id and a version, only its author changes it, and
 each robot keeps the latest copy that it has heard. On every tick a robot announces which versions it

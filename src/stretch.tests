@@ -1,7 +1,9 @@
 // Whole scripts that explore, and all that they print.
 import ./session
 
-fn printed(source: Str) -> Text {
+const example: [u8] = embed "../examples/explore.txt"
+
+fn printed(source: [u8]) -> Text {
   var lines = List<Text>()
   session.play(source, 1, line => lines.push(line))
   lines.join("\n")
@@ -292,4 +294,10 @@ test "a new setting changes the very next choice, but doesn't reopen a stretch" 
     == "tick 8: ada finds nothing more to explore, after 7 moves"
   expect printed("{start}\nrun 6\nset evidence 7\nrun 9")
     == "tick 6: ada finds nothing more to explore, after 5 moves"
+}
+
+test "the example's team finishes, and leaves no square uncertain" {
+  output = printed(example)
+  expect output.count("finds nothing more to explore") == 3
+  expect output.cut_last(')').1 is some(last_drawing) and not last_drawing.contains("░")
 }
