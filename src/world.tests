@@ -1,8 +1,10 @@
 import random { Rng }
+import ./atlas { Tallies }
 import ./body { Leg }
 import ./evidence { Reading, Tally }
 import ./grid { Move }
 import ./local_map { MapId }
+import ./lookout { View }
 import ./radio { Conditions }
 
 const rows = [".....", ".#.#.", "...#."]
@@ -105,10 +107,25 @@ test "a robot that hears of a correction stops showing and relaying the old copy
   expect world.body("cy").robot.atlas.tallies().at(starts[2]) == Tally { free: 2 }
 }
 
+test "an explorer goes back over the squares of a peer's map once it hears of the retraction" {
+  var world = three_robots()
+  is_retracted = each(false, true)
+  world.add_robot("dee", starts[0])
+  world.body("ada").extend_route([Leg { move: :look, times: 5 }])
+  world.wait(10)
+  if is_retracted { _ = world.correct("ada", 1, starts[2]) }
+  world.wait(2)
+
+  world.body("dee").add_stretch(1)
+  world.wait(1)
+  expect world.body("dee").position == if is_retracted { starts[0] } else { Square { x: 1, y: 0 } }
+}
+
 type Who = Int where 0 <= it <= 2
 
 type Event =
   | drive(Move, Move, Move)
+  | explore
   | carry(Who, Who)
   | miscorrect(Who, map: u8, to: Who)
   | locate(Who)
@@ -198,6 +215,15 @@ fn Trial.undergo(edit self, event: Event) {
       if not @is_running(who) { continue }
       @world.body(names[who]).extend_route([Leg { move, times: 1 }])
       @ledgers[who].drive(move, @world.noise)
+    }
+    // A robot goes by the tallies and the position that were checked after the last tick.
+    :explore => for who in 0..3 {
+      if not @is_running(who) { continue }
+      @world.body(names[who]).add_stretch(1)
+      tallies = Tallies { by_square: @tallies(who) }
+      position = @ledgers[who].believed_position()
+      picked = View { tallies, thresholds: Thresholds {}, position }.pick_move(who)
+      if picked is some(move) { @ledgers[who].drive(move, @world.noise) }
     }
     :carry(who, to) => {
       @world.carry(names[who], starts[to])
@@ -319,9 +345,9 @@ test "every square's tally is right after every tick, and ends up as all that wa
 test "that holds in long runs too, with many full maps" {
   seed = each(0..20)
   var rng = random.new(seed)
-  events = List.filled_by(200, _ => {
+  events = List.filled_by(270, _ => {
     who = rng.below(3)
-    match rng.below(28) {
+    match rng.below(38) {
       0 => Event.carry(who, rng.below(3))
       1 | 2 => Event.miscorrect(who, u8(rng.below(6)), rng.below(3))
       3 => Event.locate(who)
@@ -329,6 +355,7 @@ test "that holds in long runs too, with many full maps" {
       5 => Event.repeat(who)
       6 => Event.cut(who)
       7 => Event.join(who)
+      8..=17 => Event.explore
       else => Event.drive(Move.all[rng.below(5)], Move.all[rng.below(5)], Move.all[rng.below(5)])
     }
   })
