@@ -40,6 +40,10 @@ pub fn Body.is_driving(self) -> Bool { @is_running and not @route.is_empty() }
 
 // Spends a tick on the route, and says if that ended a stretch.
 pub fn Body.drive(edit self, maze: Maze, noise: Percent, thresholds: Thresholds) -> Ending? {
+  // The robot tries no move but the one that its route gave it, and counted.
+  claim Body.next_move.calls.size <= 1 and Body.make_move.calls.size <= 1
+  claim before Body.make_move(_, move, _, _) { last Body.next_move returned (some(move), _) }
+
   if not @is_driving() { return none }
   (picked, ending) = @next_move(thresholds)
   if picked is some(move) { @make_move(move, maze, noise) }
@@ -47,6 +51,25 @@ pub fn Body.drive(edit self, maze: Maze, noise: Percent, thresholds: Thresholds)
 }
 
 fn Body.next_move(edit self, thresholds: Thresholds) -> (Move?, Ending?) {
+  require not @route.is_empty()
+
+  // In a stretch, the robot goes by its own view, wherever it really is.
+  claim if (old @route)[0] is :stretch(_) {
+    result.0 == View.of(old @robot, thresholds).pick_move(old @index)
+  }
+
+  // A stretch counts each move, and leaves the route just after its last, or when there's none.
+  claim if (old @route)[0] is :stretch(earlier) {
+    if result.0 is none or earlier.made + 1 == earlier.allowed {
+      result.1 is not none and @route.size == (old @route).size - 1
+    } else {
+      result.1 is none
+        and @route[0] is :stretch(later)
+        and later.made == earlier.made + 1
+        and later.allowed == earlier.allowed
+    }
+  }
+
   match edit @route[0] {
     :leg(leg) => {
       move = leg.move
@@ -55,8 +78,7 @@ fn Body.next_move(edit self, thresholds: Thresholds) -> (Move?, Ending?) {
       (move, none)
     }
     :stretch(stretch) => {
-      tallies = @robot.atlas.tallies()
-      picked = View { tallies, thresholds, position: @robot.believed_position() }.pick_move(@index)
+      picked = View.of(@robot, thresholds).pick_move(@index)
       ending = stretch.count(picked)
       if ending is not none { _ = @route.pop_front() }
       (picked, ending)

@@ -4,6 +4,7 @@ part proofs/lookout
 import ./atlas { Tallies }
 import ./evidence { Thresholds, convinces }
 import ./grid { Move, Offset, Square }
+import ./robot { Robot }
 
 // A wall with a lower score is worth another look, since two bad readings can hide a corridor.
 const sure_wall_score = 5
@@ -14,7 +15,20 @@ const compass = [Move.north, Move.east, Move.south, Move.west]
 type Doubt = uncertain | doubtful_wall
 
 // What a robot's own drawing would show, and where the robot is in it.
-pub data View { tallies: read Tallies, thresholds: Thresholds, position: Square }
+pub data View { tallies: Tallies, thresholds: Thresholds, position: Square }
+
+pub fn View.of(robot: Robot, thresholds: Thresholds) -> View {
+  // It has just the evidence that the robot holds now, so nothing that's retracted can linger.
+  claim every square: Square {
+    result.tallies.at(square).blocked == robot.atlas.votes(square, :blocked)
+      and result.tallies.at(square).free == robot.atlas.votes(square, :free)
+  }
+
+  claim (result.position.x, result.position.y) == robot.whereabouts()
+  claim result.thresholds == thresholds
+
+  View { tallies: robot.atlas.tallies(), thresholds, position: robot.believed_position() }
+}
 
 // The order in which a robot prefers equally good steps. Robots differ, so that they spread out.
 fn preferences(robot_index: Size) -> List<Move> {
@@ -25,7 +39,7 @@ fn preferences(robot_index: Size) -> List<Move> {
   List.filled_by(4, rank => compass[(robot_index + rank) % 4])
 }
 
-pub spec fn View.shows_free(self, square: Square) -> Bool {
+spec fn View.shows_free(self, square: Square) -> Bool {
   convinces(@tallies.at(square).free, @tallies.at(square).blocked, @thresholds)
 }
 
@@ -44,7 +58,7 @@ spec fn View.overlooks(self, square: Square, doubt: Doubt) -> Bool {
   }
 }
 
-pub spec fn is_step(from: Square, move: Move, to: Square) -> Bool {
+spec fn is_step(from: Square, move: Move, to: Square) -> Bool {
   match move {
     :north => to.x == from.x and to.y == from.y - 1
     :east => to.x == from.x + 1 and to.y == from.y
