@@ -104,19 +104,7 @@ fn View.is_lookout(self, square: Square, doubt: Doubt) -> Bool {
   claim result == @overlooks(square, doubt)
 
   for south in -1..2 {
-    invariant every seen: Square {
-      if -1 <= seen.x - square.x <= 1 and -1 <= seen.y - square.y < south {
-        not @shows_doubt(seen, doubt)
-      }
-    }
-
     for east in -1..2 {
-      invariant every seen: Square {
-        if -1 <= seen.x - square.x < east and seen.y - square.y == south {
-          not @shows_doubt(seen, doubt)
-        }
-      }
-
       if @has_doubt(square.plus(Offset { east, south }), doubt) { return true }
     }
   }
@@ -141,26 +129,16 @@ fn View.way_to_lookout(self, doubt: Doubt, robot_index: Size) -> Way? {
   while done < ways.size {
     invariant @is_search(ways, done, robot_index)
     invariant every i in 0..done { not @overlooks(ways[i].to, doubt) }
-    invariant every square in reached {
-      any other in ways { other.to == square }
-    }
-
     invariant every i in 1..ways.size { ways[i].steps > 0 }
-    invariant done > 0 or ways.size == 1
-    invariant done == ways.size
-      or every other in ways { other.cost(robot_index) <= ways[done].cost(robot_index) + 4 }
 
     way = ways[done]
     if @is_lookout(way.to, doubt) { break }
-    spec earlier = ways
     for rank, move in moves {
-      invariant ways.size >= earlier.size and ways[..earlier.size] == earlier
       invariant @is_search(ways, done, robot_index)
       invariant every square in reached {
         any other in ways { other.to == square }
       }
 
-      invariant every i in 1..ways.size { ways[i].steps > 0 }
       invariant every other in ways {
         other.cost(robot_index) <= way.cost(robot_index) + 4 + if done == 0 { rank } else { 0 }
       }

@@ -57,15 +57,6 @@ proof fn nothing_is_missed(
     }
   } by {
     nothing_is_missed(view, ways, done, robot_index, before, steps - 1, from)
-    prove every i in 0..done {
-      if ways[i].to == from
-          and ways[i].cost(robot_index) <= cost_of(before, steps - 1, robot_index) {
-        covers(ways, to, cost_of(first, steps, robot_index), robot_index)
-      }
-    } by {
-      prove view.is_extended(ways[i], move, ways, robot_index)
-      prove ways[i].cost_after(move, robot_index) <= cost_of(first, steps, robot_index)
-    }
   }
 }
 
