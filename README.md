@@ -123,10 +123,13 @@ simulate. Five robots took under a second for 1,000 moves each, and 50 s and 110
 as many robots take about eight times as long, and thirty took 9 s for 500 moves each. A long `delay`
 costs memory: at 1,000 ticks, five robots with 1,000 moves each needed 600 MB.
 
+An exploring robot adds up its scores on every tick, so its time grows in the same way. At noise 10,
+four robots finished a 41 by 31 maze of corridors in 2 s, and an 81 by 61 one in 26 s and 33 MB.
+
 ## What's proved and what's tested
 
 The proofs are about a robot's own rules, and the rows that are printed from its maps. They don't
-rule out a panic unless they say so.
+rule out a panic unless they say so, or show that the search for a lookout ends.
 
 Proved:
 - **Counting once.** Each observation in a scan adds one vote, on the square that the robot thinks it
@@ -152,6 +155,11 @@ Proved:
   announcement answered in full, with nothing else happening meanwhile, and neither has gone back to
   an earlier version of any map. Both proofs assume that two copies with one version are the same,
   and the second that no peer is ahead of a map's author.
+- **Exploring.** A robot picks its move from the evidence that it holds now, where it thinks it is,
+  the settings and its order of preference, and from nothing else. The move is the one that the rules
+  under "Exploring" give, ties included, and never a step onto a square that it doesn't show as free.
+  A stretch counts each move and never exceeds its limit. It ends early exactly when there's no
+  lookout of either kind.
 
 Only tested:
 - That robots get to agree over a radio that stays bad, or through a relay, and that the two
@@ -161,9 +169,12 @@ Only tested:
   delivers any old message at any time.
 - That the simulation gives each robot each scan once, and the right moves and corrections, and that a
   robot that's down neither sends nor hears.
+- That an explorer is given the script's settings, its limit and its place among the robots, that it
+  picks before it hears that tick's messages, that stretches take their turns and wait through a
+  crash, and the lines that they print.
 - That `draw` and `score` use the script's settings, and put each symbol and row under the right
   name, column and row number. Their output is read back in generated runs.
 - The sensor, the radio and reading scripts.
 
-Checked at run time, by a panic: that coordinates and counts don't overflow, and that `locate` only
-looks up maps that the robot has made.
+Checked at run time, by a panic: that coordinates and counts don't overflow, that `locate` only
+looks up maps that the robot has made, and that no move is taken from an empty route or stretch.
