@@ -16,6 +16,9 @@ There are none.
    it doesn't hold now, such as retracted evidence.
 8. An exploring robot only tries to step onto a square that it shows as free.
 9. A stretch of exploring never exceeds its moves, and ends early only if there's no lookout.
+10. Asking the team changes nothing: no robot learns anything, and the rest of the run prints what it
+    would have printed, for any seed.
+11. With just one robot running, the team's counts and verdicts are that robot's.
 
 ## Other rules
 - A position has no heading. Robots have a compass, so a correction slides a map and never turns it.
@@ -42,6 +45,10 @@ There are none.
 - A robot announces every correction that it knows of, even if it lost the map in a crash. Peers that
   hear it drop their earlier copies, and have none of that map's evidence until the corrected one
   reaches them.
+- The team counts the latest copy of each map that any running robot holds. If a running robot knows
+  of a later correction, that map counts for nothing until a running robot holds the corrected copy.
+- A correction that only crashed robots know of is unknown to the team, which then counts a running
+  robot's earlier copy, as that robot does. The team remembers nothing from one question to the next.
 - Robots trust their peers not to forge or alter maps.
 - A message takes at least a tick. Range and cut links apply when it's sent, and it's lost if it
   arrives while its receiver is down.
