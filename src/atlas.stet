@@ -96,6 +96,12 @@ pub fn Atlas.retract(edit self, id: MapId, corrections: Size) {
   @corrections_heard[id] = corrections
 }
 
+// Learns all that another atlas knows, including the corrections of maps that it no longer holds.
+pub fn Atlas.absorb(edit self, other: Atlas) {
+  for id, corrections in other.corrections_heard { @retract(id, corrections) }
+  for _, map in other.maps { _ = @merge(map) }
+}
+
 pub fn Atlas.keep_only(edit self, author: Str) {
   claim every id: MapId {
     @maps.get(id) == if id.author == author { (old @maps).get(id) } else { none }
