@@ -1,20 +1,30 @@
 // Tables of the numbers behind the drawings.
 import unicode
+import ./atlas { Atlas }
 import ./evidence { Thresholds, convinces }
 import ./grid { Square }
 import ./robot { Robot }
+import ./team
 import ./world { World }
+
+const score_header: List<Text> = ["robot", "blocked", "free", "score", "verdict"]
 
 // Each robot's evidence about one square.
 pub fn scores(world: World, square: Square, thresholds: Thresholds) -> List<Text> {
-  rows = world.bodies.map((_, body) => score_row(body.robot, square, thresholds))
-  tabulate(["robot", "blocked", "free", "score", "verdict"], rows)
+  rows =
+    world.bodies.map((_, body) => score_row(body.robot.name, body.robot.atlas, square, thresholds))
+  tabulate(score_header, rows)
 }
 
-fn score_row(robot: Robot, square: Square, thresholds: Thresholds) -> List<Text> {
-  spec blocked = robot.atlas.votes(square, :blocked)
-  spec free = robot.atlas.votes(square, :free)
-  claim result.size == 5 and result[0] == robot.name
+// The running robots' pooled evidence about one square.
+pub fn team_score(world: World, square: Square, thresholds: Thresholds) -> List<Text> {
+  tabulate(score_header, [score_row("team", team.pooled_atlas(world), square, thresholds)])
+}
+
+fn score_row(name: Str, atlas: Atlas, square: Square, thresholds: Thresholds) -> List<Text> {
+  spec blocked = atlas.votes(square, :blocked)
+  spec free = atlas.votes(square, :free)
+  claim result.size == 5 and result[0] == name
   claim result[1] == signed_decimal(blocked) and result[2] == signed_decimal(free)
   claim result[3] == signed_decimal(blocked - free)
   claim result[4]
@@ -26,8 +36,8 @@ fn score_row(robot: Robot, square: Square, thresholds: Thresholds) -> List<Text>
       "uncertain"
     }
 
-  tally = robot.atlas.tallies().at(square)
-  [robot.name, "{tally.blocked}", "{tally.free}", "{tally.score()}", tally.verdict(thresholds).name]
+  tally = atlas.tallies().at(square)
+  [name, "{tally.blocked}", "{tally.free}", "{tally.score()}", tally.verdict(thresholds).name]
 }
 
 // The local maps that a robot holds.

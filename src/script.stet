@@ -25,6 +25,7 @@ pub type Command =
   | draw(caption: Text)
   | score(Square)
   | maps(name: Text)
+  | team_score(Square)
 
 pub type Adjustment =
   | noise(Percent)
@@ -58,6 +59,7 @@ table Verb | operands: Str {
   draw     | "[CAPTION]"
   score    | "X Y"
   maps     | "NAME"
+  team     | "draw [CAPTION] or team score X Y"
 }
 
 pub fn parse(source: [u8]) -> Script {
@@ -124,6 +126,7 @@ fn parse_command(words: [Str]) -> Command {
     (:draw, caption) => :draw(caption.join(" "))
     (:score, [x, y]) => :score(parse_square(x, y))
     (:maps, [name]) => :maps(name)
+    (:team, ["score", x, y]) => :team_score(parse_square(x, y))
     else => fail Expected { what: "{verb.name} {verb.operands}" }
   }
 }

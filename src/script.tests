@@ -40,3 +40,12 @@ test "numbers are checked against their ranges" {
   expect mistake_in(".\nset majority 50") == "2: expected a percentage from 51 to 100"
   expect mistake_in(".\nset evidence 0") == "2: expected at least 1 observation"
 }
+
+test "a bad line for the team is told both forms, and bad coordinates are refused as in score" {
+  rest = each("", "maps ada", "score", "score 1", "score 1 2 3", "Draw", "team score 1 2")
+  expect mistake_in(".\nteam {rest}") == "2: expected team draw [CAPTION] or team score X Y"
+
+  bad = each("y", "1.5", "9223372036854775808")
+  expect mistake_in(".\n{each("score", "team score")} 1 {bad}") == "2: expected a number, not {bad}"
+  expect mistake_in(".\ndance").ends_with(", draw, score, maps, team")
+}

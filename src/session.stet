@@ -74,6 +74,9 @@ fn Session.perform(edit self, command: Command, print: fn(Str)) {
     :maps(name) => {
       print_block(@event("{name} holds"), reports.holdings(@world.body(name).robot), print)
     }
+    :team_score(square) => {
+      print_block(@event("square {square}"), reports.team_score(@world, square, @thresholds), print)
+    }
   }
 }
 

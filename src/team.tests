@@ -2,6 +2,7 @@ import ./body { Leg }
 import ./evidence { Thresholds }
 import ./grid { Square }
 import ./maze { Maze }
+import ./session
 
 const start = Square { x: 0, y: 0 }
 const far_end = Square { x: 4, y: 0 }
@@ -82,4 +83,37 @@ test "a copy is left out if a running robot knows it's retracted, even one that 
 
   expect sightings(world.body("cy").robot.atlas) == (2, 0)
   expect sightings(pooled_atlas(world)) == (0, 0)
+}
+
+const two_rooms = "########\n#...#..#\n########\n"
+
+// What a script prints, up to the blank line that ends its last drawing or table.
+fn printed(source: Str) -> Text {
+  var output = ""
+  session.play(source, 1, line => output.add("{line}\n"))
+  expect output.ends_with("\n\n")
+  output[..output.size - 2]
+}
+
+test "with no robot running, or none added yet, the team has no evidence" {
+  (before, events) = each(
+    ("run 2", ""),
+    (
+      "robot ada 1 1\nroute ada L2\nrun\ncrash ada",
+      "tick 2: ada crashes, and loses its peers' maps\n",
+    ),
+  )
+
+  expect printed("{two_rooms}{before}\nteam score 1 1") == events + """
+    tick 2: square (1, 1)
+      robot  blocked  free  score  verdict
+      team         0     0      0  uncertain
+    """
+}
+
+test "two robots that each saw a square once settle it together, if the settings allow" {
+  (evidence, verdict) = each((2, "free"), (3, "uncertain"))
+  looks = "set loss 100\nrobot ada 1 1\nrobot bob 3 1\nroute ada L\nroute bob L\nrun"
+  expect printed("{two_rooms}{looks}\nset evidence {evidence}\nteam score 2 1").lines().last()
+    == "  team         0     2     -2  {verdict}"
 }
