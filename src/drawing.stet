@@ -1,8 +1,9 @@
-// Draws the real maze, and beside it what each robot believes.
+// Draws the real maze, and beside it what each robot believes, or the whole team.
 import ./atlas { Atlas }
 import ./body { Body }
 import ./evidence { Reading, Thresholds, Verdict, convinces }
 import ./grid { Square }
+import ./team
 import ./world { World }
 
 const page_width = 100
@@ -86,6 +87,10 @@ data Panel { title: Text, verdicts: List<List<Verdict>>, initials: Map<Square, C
 
 fn initial(body: Body) -> Char { Char(body.robot.name[0]) }
 
+fn mark(edit initials: Map<Square, Char>, square: Square, body: Body) {
+  initials[square] = if initials.has(square) { '+' } else { initial(body) }
+}
+
 fn Panel.of_maze(world: World, window: Window) -> Panel {
   truth = List.filled_by(window.height, row => {
     List.filled_by(window.width, column => {
@@ -94,9 +99,7 @@ fn Panel.of_maze(world: World, window: Window) -> Panel {
   })
 
   var initials = Map<Square, Char>()
-  for _, body in world.bodies {
-    initials[body.position] = if initials.has(body.position) { '+' } else { initial(body) }
-  }
+  for _, body in world.bodies { mark(edit initials, body.position, body) }
 
   Panel { title: "the real maze", verdicts: truth, initials }
 }
@@ -109,6 +112,16 @@ fn Panel.of_robot(body: Body, thresholds: Thresholds, window: Window) -> Panel {
     verdicts: verdicts(body.robot.atlas, thresholds, window),
     initials: Map.of_pairs([(body.robot.believed_position(), initial(body))]),
   }
+}
+
+fn Panel.of_team(world: World, thresholds: Thresholds, window: Window) -> Panel {
+  var initials = Map<Square, Char>()
+  for _, body in world.bodies {
+    if body.is_running { mark(edit initials, body.robot.believed_position(), body) }
+  }
+
+  pooled = team.pooled_atlas(world)
+  Panel { title: "the team", verdicts: verdicts(pooled, thresholds, window), initials }
 }
 
 // The title, a ruler and the rows, all padded to one width.
@@ -167,12 +180,20 @@ fn Window.margin(self) -> List<Text> {
 
 fn widest(lines: [Text]) -> Int { lines.map(line => line.char_count()).max() else 0 }
 
-// Puts as many panels side by side as fit the page, and the rest below.
 pub fn draw(world: World, thresholds: Thresholds) -> List<Text> {
   window = Window.around(world)
   var panels = world.bodies.map((_, body) => Panel.of_robot(body, thresholds, window))
   panels.insert(0, Panel.of_maze(world, window))
+  lay_out(panels, window)
+}
 
+pub fn draw_team(world: World, thresholds: Thresholds) -> List<Text> {
+  window = Window.around(world)
+  lay_out([Panel.of_maze(world, window), Panel.of_team(world, thresholds, window)], window)
+}
+
+// Puts as many panels side by side as fit the page, and the rest below.
+fn lay_out(panels: [Panel], window: Window) -> List<Text> {
   var page = List<Text>(), strip = window.margin()
   for index, panel in panels {
     lines = panel.lines(window)

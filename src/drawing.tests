@@ -58,3 +58,34 @@ test "panels that don't fit the page go below, and robots on one square are a pl
   expect page.size == 11 and page[6] == "  bob"
   expect page[3].starts_with("1 ██·+")
 }
+
+test "the team is drawn over the same area as the robots, even where only a crashed one has been" {
+  var world = corridor(4)
+  world.body("ada").extend_route([Leg { move: :look, times: 2 }])
+  world.finish_routes()
+  _ = world.correct("ada", 1, Square { x: 0, y: 0 })
+  world.crash("ada")
+  expect draw_team(world, Thresholds {}) == [
+    "   the real maze    the team",
+    "     0         5      0         5",
+    "-1 ██████████████   ░░░░░░░░░░░░░░",
+    " 0 ██████████████   ░░░░░░░░░░░░░░",
+    " 1 ████·a· · · ██   ░░░░░░░░░░░░░░",
+    " 2 ██████████████   ░░░░░░░░░░░░░░",
+  ]
+}
+
+test "the team has a plus where several running robots think they are" {
+  var world = corridor(4)
+  world.add_robot("bob", Square { x: 1, y: 1 })
+  world.carry("bob", Square { x: 3, y: 1 })
+  expect draw_team(world, Thresholds {})[3] == "1 ██·a· ·b· ██    ░░░+░░░░░░░░"
+
+  world.crash("ada")
+  expect draw_team(world, Thresholds {})[3] == "1 ██·a· ·b· ██    ░░░b░░░░░░░░"
+}
+
+test "the team goes below a wide maze" {
+  page = draw_team(corridor(30), Thresholds {})
+  expect page.size == 11 and page[6] == "  the team"
+}

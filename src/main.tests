@@ -49,6 +49,14 @@ test "a command that can't be done stops the run, and names its line" with scena
   })
 }
 
+test "a bad line for the team stops the script before anything runs" with scenarios {
+  input = "########\n#...#..#\n########\nrobot ada 1 1\ndraw\nteam maps ada\n"
+  stderr = "robomap: line 6: expected team draw [CAPTION] or team score X Y\n"
+  with_tool(() => {
+    expect run_command("", input: input) == CommandResult { exit_code: 1, stderr }
+  })
+}
+
 test "evidence is counted once, retracted, and stays retracted after a crash" with scenarios {
   input = two_robots + """
     carry ada 2 0

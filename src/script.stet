@@ -25,6 +25,7 @@ pub type Command =
   | draw(caption: Text)
   | score(Square)
   | maps(name: Text)
+  | team_draw(caption: Text)
   | team_score(Square)
 
 pub type Adjustment =
@@ -126,6 +127,7 @@ fn parse_command(words: [Str]) -> Command {
     (:draw, caption) => :draw(caption.join(" "))
     (:score, [x, y]) => :score(parse_square(x, y))
     (:maps, [name]) => :maps(name)
+    (:team, ["draw", ..]) => :team_draw(words[2..].join(" "))
     (:team, ["score", x, y]) => :team_score(parse_square(x, y))
     else => fail Expected { what: "{verb.name} {verb.operands}" }
   }

@@ -64,15 +64,15 @@ fn Session.perform(edit self, command: Command, print: fn(Str)) {
       messages = repeated.maps.with_noun("message", "messages")
       print(@event("{sender} repeats {messages} to {receiver}, {repeated.news} of them news"))
     }
-    :draw(caption) => {
-      heading = @event(if caption.is_empty() { "the maps" } else { caption })
-      print_block("{heading}   ({drawing.legend()})", drawing.draw(@world, @thresholds), print)
-    }
+    :draw(caption) => print_block(@heading(caption), drawing.draw(@world, @thresholds), print)
     :score(square) => {
       print_block(@event("square {square}"), reports.scores(@world, square, @thresholds), print)
     }
     :maps(name) => {
       print_block(@event("{name} holds"), reports.holdings(@world.body(name).robot), print)
+    }
+    :team_draw(caption) => {
+      print_block(@heading(caption), drawing.draw_team(@world, @thresholds), print)
     }
     :team_score(square) => {
       print_block(@event("square {square}"), reports.team_score(@world, square, @thresholds), print)
@@ -97,6 +97,11 @@ fn Session.adjust(edit self, adjustment: Adjustment) {
 }
 
 fn Session.event(self, what: Str) -> Text { "tick {@world.radio.now}: {what}" }
+
+fn Session.heading(self, caption: Str) -> Text {
+  title = if caption.is_empty() { "the maps" } else { caption }
+  @event("{title}   ({drawing.legend()})")
+}
 
 fn describe(correction: Correction) -> Text {
   Correction { id, from, to } = correction

@@ -117,3 +117,232 @@ test "two robots that each saw a square once settle it together, if the settings
   expect printed("{two_rooms}{looks}\nset evidence {evidence}\nteam score 2 1").lines().last()
     == "  team         0     2     -2  {verdict}"
 }
+
+test "the team's drawing joins what robots out of range have seen, and teaches them nothing" {
+  commands = """
+    set range 1
+    robot ada 1 1
+    robot bob 6 1
+    route ada L2 E L
+    route bob L2
+    run
+    team draw
+    team score 5 1
+    draw
+    """
+
+  expect printed(two_rooms + commands) == """
+    tick 4: the maps   (· free   █ blocked   ░ uncertain)
+      the real maze      the team
+      0         5        0         5
+    0 ████████████████   ████████░░██████
+    1 ██· ·a· ██· ·b██   ██· ·a· ░░· ·b██
+    2 ████████████████   ████████░░██████
+
+    tick 4: square (5, 1)
+      robot  blocked  free  score  verdict
+      team         0     2     -2  free
+
+    tick 4: the maps   (· free   █ blocked   ░ uncertain)
+      the real maze      ada                bob
+      0         5        0         5        0         5
+    0 ████████████████   ████████░░░░░░░░   ░░░░░░░░░░██████
+    1 ██· ·a· ██· ·b██   ██· ·a· ░░░░░░░░   ░░░░░░░░░░· ·b██
+    2 ████████████████   ████████░░░░░░░░   ░░░░░░░░░░██████
+    """
+}
+
+test "the team draws a square that no robot could decide alone" {
+  commands = """
+    set loss 100
+    robot ada 1 1
+    robot bob 3 1
+    route ada L
+    route bob L
+    run
+    score 2 1
+    team score 2 1
+    team draw one look each
+    set evidence 3
+    team score 2 1
+    team score -4 20
+    """
+
+  expect printed(two_rooms + commands) == """
+    tick 1: square (2, 1)
+      robot  blocked  free  score  verdict
+      ada          0     1     -1  uncertain
+      bob          0     1     -1  uncertain
+
+    tick 1: square (2, 1)
+      robot  blocked  free  score  verdict
+      team         0     2     -2  free
+
+    tick 1: one look each   (· free   █ blocked   ░ uncertain)
+      the real maze      the team
+      0         5        0         5
+    0 ████████████████   ░░░░██░░░░░░░░░░
+    1 ██·a· ·b██· · ██   ░░░a· ░b░░░░░░░░
+    2 ████████████████   ░░░░██░░░░░░░░░░
+
+    tick 1: square (2, 1)
+      robot  blocked  free  score  verdict
+      team         0     2     -2  uncertain
+
+    tick 1: square (-4, 20)
+      robot  blocked  free  score  verdict
+      team         0     0      0  uncertain
+    """
+}
+
+test "readings that disagree are judged by the current majority" {
+  commands = """
+    set loss 100
+    robot ada 1 1
+    robot bob 1 1
+    route ada L2
+    run
+    set noise 100
+    route bob L
+    run
+    team score 0 0
+    team draw
+    set majority 60
+    team score 0 0
+    team draw
+    """
+
+  expect printed(two_rooms + commands) == """
+    tick 3: square (0, 0)
+      robot  blocked  free  score  verdict
+      team         2     1      1  uncertain
+
+    tick 3: the maps   (· free   █ blocked   ░ uncertain)
+      the real maze      the team
+      0         5        0         5
+    0 ████████████████   ░░░░░░░░░░░░░░░░
+    1 ██·+· · ██· · ██   ░░░+░░░░░░░░░░░░
+    2 ████████████████   ░░░░░░░░░░░░░░░░
+
+    tick 3: square (0, 0)
+      robot  blocked  free  score  verdict
+      team         2     1      1  blocked
+
+    tick 3: the maps   (· free   █ blocked   ░ uncertain)
+      the real maze      the team
+      0         5        0         5
+    0 ████████████████   ██████░░░░░░░░░░
+    1 ██·+· · ██· · ██   ██·+· ░░░░░░░░░░
+    2 ████████████████   ██████░░░░░░░░░░
+    """
+}
+
+test "a crashed robot isn't asked or marked until it restarts" {
+  commands = """
+    robot ada 1 1
+    robot bob 6 1
+    cut ada bob
+    route ada L2
+    route bob L2
+    run
+    crash bob
+    team draw
+    team score 7 1
+    restart bob
+    team score 7 1
+    """
+
+  expect printed(two_rooms + commands) == """
+    tick 0: the link between ada and bob is cut
+    tick 2: bob crashes, and loses its peers' maps
+    tick 2: the maps   (· free   █ blocked   ░ uncertain)
+      the real maze      the team
+      0         5        0         5
+    0 ████████████████   ██████░░░░░░░░░░
+    1 ██·a· · ██· ·b██   ██·a· ░░░░░░░░░░
+    2 ████████████████   ██████░░░░░░░░░░
+
+    tick 2: square (7, 1)
+      robot  blocked  free  score  verdict
+      team         0     0      0  uncertain
+
+    tick 2: bob restarts
+    tick 2: square (7, 1)
+      robot  blocked  free  score  verdict
+      team         2     0      2  blocked
+    """
+}
+
+test "the team knows what a crashed robot told it, until no robot is running" {
+  commands = """
+    robot ada 1 1
+    robot bob 6 1
+    route bob L2
+    run 8
+    crash bob
+    team draw
+    team score 7 1
+    crash ada
+    team draw
+    team score 7 1
+    """
+
+  expect printed(two_rooms + commands) == """
+    tick 8: bob crashes, and loses its peers' maps
+    tick 8: the maps   (· free   █ blocked   ░ uncertain)
+      the real maze      the team
+      0         5        0         5
+    0 ████████████████   ░░░░░░░░░░██████
+    1 ██·a· · ██· ·b██   ░░░a░░░░░░· · ██
+    2 ████████████████   ░░░░░░░░░░██████
+
+    tick 8: square (7, 1)
+      robot  blocked  free  score  verdict
+      team         2     0      2  blocked
+
+    tick 8: ada crashes, and loses its peers' maps
+    tick 8: the maps   (· free   █ blocked   ░ uncertain)
+      the real maze      the team
+      0         5        0         5
+    0 ████████████████   ░░░░░░░░░░░░░░░░
+    1 ██·a· · ██· ·b██   ░░░░░░░░░░░░░░░░
+    2 ████████████████   ░░░░░░░░░░░░░░░░
+
+    tick 8: square (7, 1)
+      robot  blocked  free  score  verdict
+      team         0     0      0  uncertain
+    """
+}
+
+test "the drawing follows a correction, and a robot may be called team" {
+  commands = """
+    set loss 100
+    robot ada 6 1
+    robot team 5 1
+    carry ada 1 1
+    route ada E2 L
+    route team L2
+    run
+    team draw before
+    locate ada
+    team draw after
+    """
+
+  expect printed(two_rooms + commands) == """
+    tick 0: ada is carried to (1, 1), and thinks it's at (6, 1)
+    tick 3: before   (· free   █ blocked   ░ uncertain)
+      the real maze          the team
+      0         5            0         5
+    0 ████████████████████   ░░░░░░░░████████████
+    1 ██· · ·a██·t· ██████   ░░░░░░░░██·t· · ·a██
+    2 ████████████████████   ░░░░░░░░████████████
+
+    tick 3: ada moves its map 2 from (6, 1) to (1, 1)
+    tick 3: after   (· free   █ blocked   ░ uncertain)
+      the real maze      the team
+      0         5        0         5
+    0 ████████████████   ░░░░██████████░░
+    1 ██· · ·a██·t· ██   ░░░░· ·a██·t· ░░
+    2 ████████████████   ░░░░██████████░░
+    """
+}
