@@ -206,3 +206,38 @@ test "they do with the loosest, the usual and the strictest settings" {
   (evidence, majority) = each((1, 51), (2, 70), (6, 100))
   check_output(each(0..10), evidence, majority)
 }
+
+test "the team shows what a lone running robot does" (
+  seed: Int,
+  evidence: Evidence,
+  majority: Majority,
+) {
+  var session =
+    session_after(wandering_script(seed) + "set evidence {evidence}\nset majority {majority}")
+  who = each(0, 2)
+  for other, name in names {
+    if other != who and session.world.bodies[name].is_running { session.world.crash(name) }
+  }
+
+  shown = read_panel(session.output("draw"), names[who])
+  page = session.output("team draw").map(line => line.replace("the team", "team"))
+  expect read_panel(page, "team") == shown
+
+  for square in readings_by_square(session.world.bodies[names[who]]).keys().last_items(5) {
+    own_row = session.output("score {square.x} {square.y}")[2 + who]
+    team_row = session.output("team score {square.x} {square.y}")[2]
+    expect team_row.words().list()[1..] == own_row.words().list()[1..]
+  }
+}
+
+test "asking the team after every command changes nothing else that's printed" (seed: Int) {
+  source = wandering_script(seed) + "set delay 3\nexplore ada 9\nrun\nrepeat ada cy\ndraw\nmaps cy"
+  parsed = script.parse(source)
+  var session = Session { world: World(parsed.maze, seed) }, lines = List<Text>()
+  for step in parsed.steps {
+    session.perform(step.command, line => lines.push(line))
+    _ = session.output("team draw\nteam score 0 0")
+  }
+
+  expect lines == output_of(source, seed)
+}

@@ -6,6 +6,7 @@ import ./grid { Move }
 import ./local_map { MapId }
 import ./lookout { View }
 import ./radio { Conditions }
+import ./team
 
 const rows = [".....", ".#.#.", "...#."]
 const names = ["ada", "bob", "cy"]
@@ -298,10 +299,34 @@ fn Trial.check_robot(edit self, who: Int) {
   expect @tallies(who) == tallies_of(heard)
 }
 
+// The team has as much of each page as any running robot has at the latest position they know of.
+fn Trial.check_team(self) {
+  running = @world.bodies.values().filter(body => body.is_running).map(body => body.robot.atlas)
+  var pooled = List<(Square, Reading)>()
+  for author, ledger in @ledgers {
+    for index, page in ledger.pages {
+      id = MapId { author: names[author], number: index + 1 }
+      corrections = running.map(known => known.latest_correction(id)).max() else continue
+      held = running
+        .filter_map(known => known.version_of(id))
+        .filter(it => it.corrections == corrections)
+      count = held.map(it => it.observations).max() else continue
+      for (square, reading) in page.seen[..count] {
+        pooled.push((page.place(square, corrections), reading))
+      }
+    }
+  }
+
+  tallies = team.pooled_atlas(@world).tallies()
+  expect tallies.by_square == tallies_of(pooled)
+  if running is [only] { expect tallies == only.tallies() }
+}
+
 fn Trial.step(edit self, event: Event) {
   @undergo(event) catch :crashed(_) {}
   @world.wait(1)
   for who in 0..3 { @check_robot(who) }
+  @check_team()
 }
 
 fn check_against_ledger(events: [Event], seed: Int, noise: Percent) {

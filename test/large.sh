@@ -11,7 +11,11 @@ awk 'BEGIN {
     for (lap = 0; lap < 5; lap++) print "route r" n, "E100 W100"
   }
   print "run\ncrash r1\nrestart r1\nrun 50\nrepeat r0 r1\ndraw\nscore 50 1"
+  print "team draw\nteam score 50 1"
 }' | "$PROGRAM" > out
 
 # Three robots pass that square ten times, and see it three times on each pass.
 [ "$(grep -cE '^  r[0-9] +0 +90 +-90  free$' out)" = 10 ]
+
+# All ten hold those observations, and the team still counts each once.
+grep -qE '^  team +0 +90 +-90  free$' out
