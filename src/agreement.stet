@@ -160,7 +160,7 @@ fn hear(edit robot: Robot, maps: [Frozen<LocalMap>]) {
   }
 }
 
-proof fn same_maps_give_same_scores(a: Atlas, b: Atlas) {
+pub proof fn same_maps_give_same_scores(a: Atlas, b: Atlas) {
   require every id: MapId { a.maps.get(id) == b.maps.get(id) }
   claim have_same_scores(a, b)
 

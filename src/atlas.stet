@@ -96,8 +96,24 @@ pub fn Atlas.retract(edit self, id: MapId, corrections: Size) {
   @corrections_heard[id] = corrections
 }
 
+// Whether another atlas has no correction and no copy that would be news to this one.
+pub spec fn Atlas.covers(self, other: Atlas) -> Bool {
+  every id: MapId {
+    @latest_correction(id) >= other.latest_correction(id)
+      and not (other.maps.get(id) is some(map) and @is_news(map.value))
+  }
+}
+
 // Learns all that another atlas knows, including the corrections of maps that it no longer holds.
 pub fn Atlas.absorb(edit self, other: Atlas) {
+  claim every id: MapId {
+    @latest_correction(id) == max((old self).latest_correction(id), other.latest_correction(id))
+  }
+
+  // Each copy comes from one of the two, and nothing that either knew is missed.
+  claim every id, map in @maps { (old @maps).get(id) == map or other.maps.get(id) == map }
+  claim @covers(old self) and @covers(other)
+
   for id, corrections in other.corrections_heard { @retract(id, corrections) }
   for _, map in other.maps { _ = @merge(map) }
 }

@@ -115,6 +115,8 @@ fn Panel.of_robot(body: Body, thresholds: Thresholds, window: Window) -> Panel {
 }
 
 fn Panel.of_team(world: World, thresholds: Thresholds, window: Window) -> Panel {
+  claim result.verdicts == verdicts(team.pooled_atlas(world), thresholds, window)
+
   var initials = Map<Square, Char>()
   for _, body in world.bodies {
     if body.is_running { mark(edit initials, body.robot.believed_position(), body) }

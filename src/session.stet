@@ -22,6 +22,9 @@ pub fn play(source: [u8], seed: Int, print: fn(Str)) {
 }
 
 fn Session.perform(edit self, command: Command, print: fn(Str)) {
+  // Asking the team changes nothing, not even the random numbers that are still to come.
+  claim if command is :team_draw(_) | :team_score(_) { succeeds and identical(self, old self) }
+
   match command {
     :robot(name, start) => @world.add_robot(name, start)
     :route(name, legs) => @world.body(name).extend_route(legs)
