@@ -11,6 +11,13 @@ const score_header: List<Text> = ["robot", "blocked", "free", "score", "verdict"
 
 // Each robot's evidence about one square.
 pub fn scores(world: World, square: Square, thresholds: Thresholds) -> List<Text> {
+  // A row's name and its evidence are the same robot's.
+  claim before score_row(name, atlas, _, _) {
+    any _, body in world.bodies {
+      body.robot.name == name and identical(body.robot.atlas, atlas)
+    }
+  }
+
   rows =
     world.bodies.map((_, body) => score_row(body.robot.name, body.robot.atlas, square, thresholds))
   tabulate(score_header, rows)
@@ -18,6 +25,8 @@ pub fn scores(world: World, square: Square, thresholds: Thresholds) -> List<Text
 
 // The running robots' pooled evidence about one square.
 pub fn team_score(world: World, square: Square, thresholds: Thresholds) -> List<Text> {
+  claim before score_row(_, atlas, _, _) { identical(atlas, team.pooled_atlas(world)) }
+
   tabulate(score_header, [score_row("team", team.pooled_atlas(world), square, thresholds)])
 }
 
