@@ -75,6 +75,8 @@ a comment. Time only passes in `run`.
 | `draw [CAPTION]` | Draws the maze, and each robot's free, blocked and uncertain squares. |
 | `score X Y` | Prints each robot's evidence for a square. The score is blocked readings minus free ones. |
 | `maps NAME` | Lists the local maps that a robot holds. |
+| `team draw [CAPTION]` | Draws the maze, and one panel of what the running robots know together. |
+| `team score X Y` | Prints their pooled evidence for a square, in one row named `team`. |
 | `set SETTING NUMBER` | Changes a setting from here on. |
 
 | Setting | At first | Meaning |
@@ -107,6 +109,23 @@ finding that there's no lookout, and the route goes on at the next tick:
 If `noise` leaves too few right readings to make a `majority`, a robot may spend all of its moves
 looking at one square.
 
+## Asking the team
+
+`team draw` and `team score` pool the evidence that the running robots hold, their own and what they've
+heard, whatever the radio is like. It's judged by the current `evidence` and `majority`, so two robots
+that each saw a square once can settle it together:
+
+    tick 1: square (2, 1)
+      robot  blocked  free  score  verdict
+      team         0     2     -2  free
+
+An observation counts once however many robots hold it, and a copy that any running robot knows to be
+retracted doesn't count. A crashed robot isn't asked, and with none running every square is uncertain.
+Asking changes nothing: no robot learns from it.
+
+The team's panel covers the same area as `draw`. It has each running robot's initial where that robot
+thinks it is, or `+` where there are several.
+
 ## How it works
 
 The rules that a robot follows are in src/robot.stet, atlas.stet, local_map.stet, evidence.stet,
@@ -128,8 +147,8 @@ four robots finished a 41 by 31 maze of corridors in 2 s, and an 81 by 61 one in
 
 ## What's proved and what's tested
 
-The proofs are about a robot's own rules, and the rows that are printed from its maps. They don't
-rule out a panic unless they say so, or show that the search for a lookout ends.
+The proofs are about a robot's own rules, the team's pooled maps, and the rows that are printed from
+maps. They don't rule out a panic unless they say so, or show that the search for a lookout ends.
 
 Proved:
 - **Counting once.** Each observation in a scan adds one vote, on the square that the robot thinks it
@@ -160,6 +179,10 @@ Proved:
   under "Exploring" give, ties included, and never a step onto a square that it doesn't show as free.
   A stretch counts each move and never exceeds its limit. It ends early exactly when there's no
   lookout of either kind.
+- **The team.** Of each map, it counts one copy: the fullest that a running robot holds with the latest
+  correction that any running robot knows of, if there is one. It counts nothing else. Its rows are
+  judged as a robot's are, and with one robot running its counts are that robot's. Asking it leaves
+  the robots, the radio, the settings and the random numbers exactly as they were.
 
 Only tested:
 - That robots get to agree over a radio that stays bad, or through a relay, and that the two
@@ -174,6 +197,8 @@ Only tested:
   crash, and the lines that they print.
 - That `draw` and `score` use the script's settings, and put each symbol and row under the right
   name, column and row number. Their output is read back in generated runs.
+- The same for `team draw` and `team score`, whose output is compared with a lone robot's, and the
+  area and initials of the team's panel.
 - The sensor, the radio and reading scripts.
 
 Checked at run time, by a panic: that coordinates and counts don't overflow, that `locate` only
