@@ -147,58 +147,59 @@ four robots finished a 41 by 31 maze of corridors in 2 s, and an 81 by 61 one in
 
 ## What's proved and what's tested
 
-The proofs are about a robot's own rules, the team's pooled maps, and the rows that are printed from
-maps. They don't rule out a panic unless they say so, or show that the search for a lookout ends.
+The proofs cover the rules that a robot follows, how the team's maps are pooled, and single rows of
+output. The simulation that puts them together is only tested. A proof doesn't rule out a panic or an
+endless loop unless it says so.
 
 Proved:
-- **Counting once.** Each observation in a scan adds one vote, on the square that the robot thinks it
-  saw, even if the scan begins a new map. A robot's tally for a square counts each observation in the
-  maps that it holds exactly once, and it never holds two copies of a map. A copy that it already
-  holds changes nothing, and nor does an echo of its own map.
-- **Correcting.** When a robot corrects a map, or receives a newly corrected copy, all the evidence of
-  the copy that it held leaves the old squares, the corrected copy's counts once, and no other map's
-  evidence moves.
-- **Retracting for good.** An announcement passes on every correction that its sender knows of. A
-  robot that hears it drops its copies from before those corrections, and no others. Once it has
-  heard a correction, from an announcement or a copy, it never again holds an earlier copy, even
-  after a crash. Until then, it still takes and relays such copies.
-- **A robot's own maps.** It always holds all of them. Only a scan changes their observations, and
-  that only adds to the latest. Only a correction moves one, and only the one that it names. Crashing,
-  announcing and receiving never panic.
+- **Counting once.** Each reading in a scan counts once, on the square that the robot thinks it saw. A
+  robot counts every observation in the maps that it holds exactly once, and never holds two copies of
+  a map. Hearing a copy that it already holds, or an echo of its own map, changes nothing.
+- **Correcting.** When a robot corrects a map, or receives a newly corrected copy, all of the old
+  copy's evidence leaves the old squares. The corrected copy counts once, and no other map moves.
+- **Retracting for good.** A robot announces every correction that it knows of. A peer that hears this
+  drops its copies from before those corrections, and no others. Once a robot has heard of a
+  correction, it never again holds an earlier copy, even after a crash. Until then, it still takes and
+  relays such copies.
+- **A robot's own maps.** It always holds all of them. Only a scan changes their observations, by
+  adding to the latest map. Only a correction moves a map, and only the one that it names.
+- **No panics** when a robot crashes, announces its maps or receives a message.
 - **Uncertain squares.** In a row of a robot's drawing, a square begins with `░` exactly when it has
   too few observations or too small a majority, and otherwise with the majority's symbol. A row of
   `score` has the right counts, score and verdict. An unseen square or a tie is uncertain under any
-  settings. The area that's drawn includes every square that any robot has evidence for.
-- **Agreeing** (src/agreement.stet). A robot ends up with the same scores in whatever order it hears
-  some copies, and however often. Two robots have the same scores once each in turn has had an
-  announcement answered in full, with nothing else happening meanwhile, and neither has gone back to
-  an earlier version of any map. Both proofs assume that two copies with one version are the same,
-  and the second that no peer is ahead of a map's author.
+  settings. The area that's chosen for a drawing includes every square that any robot has evidence for.
+- **Agreeing** (src/agreement.stet). The order in which a robot hears copies of maps, and how often it
+  hears each, make no difference to its scores. If two robots each announce their maps and hear the
+  whole answer, with nothing else happening meanwhile, they end with the same scores. Neither goes
+  back to an earlier version of a map to get there. This rests on two assumptions: copies of a map
+  that have the same version are identical, and no peer has a later version than the map's author.
 - **Exploring.** A robot picks its move from the evidence that it holds now, where it thinks it is,
   the settings and its order of preference, and from nothing else. The move is the one that the rules
   under "Exploring" give, ties included, and never a step onto a square that it doesn't show as free.
-  A stretch counts each move and never exceeds its limit. It ends early exactly when there's no
-  lookout of either kind.
-- **The team.** Of each map, it counts one copy: the fullest that a running robot holds with the latest
-  correction that any running robot knows of, if there is one. It counts nothing else. Its rows are
-  judged as a robot's are, and with one robot running its counts are that robot's. Asking it leaves
-  the robots, the radio, the settings and the random numbers exactly as they were.
+  A stretch counts each move. It reports that it's over exactly when it has used its last move or
+  there's no lookout. That the robot then leaves the stretch, and so never exceeds its moves, is only
+  tested.
+- **The team.** It counts at most one copy of each map. It leaves out the copies that any running robot
+  knows to be retracted, and takes the fullest of the others that running robots hold. So retracted
+  evidence can come back in the team's view, if every robot that knows of the correction crashes. Its
+  squares are judged as a robot's are, and with one robot running its counts are that robot's. Asking
+  it leaves the robots, the radio, the settings and the random numbers exactly as they were.
 
 Only tested:
-- That robots get to agree over a radio that stays bad, or through a relay, and that the two
-  assumptions above hold across a whole run. Generated runs have noise, crashes, cut links and
-  corrections of any map. After every tick, each copy and each square's tally is compared with a plain
-  record of what was really seen. Robots are also compared with a model, under a network that
+- That robots come to agree over a radio that stays bad, or through a relay, and that the two
+  assumptions under "Agreeing" hold across a whole run. Generated runs have noise, crashes, cut links
+  and corrections of any map. After every tick, each copy and each square's counts are compared with a
+  plain record of what was really seen. Robots are also compared with a model, under a network that
   delivers any old message at any time.
-- That the simulation gives each robot each scan once, and the right moves and corrections, and that a
-  robot that's down neither sends nor hears.
-- That an explorer is given the script's settings, its limit and its place among the robots, that it
-  picks before it hears that tick's messages, that stretches take their turns and wait through a
-  crash, and the lines that they print.
-- That `draw` and `score` use the script's settings, and put each symbol and row under the right
-  name, column and row number. Their output is read back in generated runs.
-- The same for `team draw` and `team score`, whose output is compared with a lone robot's, and the
-  area and initials of the team's panel.
+- That the simulation gives each robot each scan once, and the right moves and corrections. That
+  `crash` and `restart` make a robot forget only its peers' maps, and that a robot that's down neither
+  sends nor hears.
+- That an explorer is given the script's settings, its limit and its place among the robots, and picks
+  its move before it hears that tick's messages. That stretches take their turns, wait through a
+  crash, and print the right line when they end.
+- That `draw`, `score`, `team draw` and `team score` use the script's settings, and put each symbol and
+  row under the right name, column and row number. That a drawing covers the chosen area, and shows
+  the real maze and the robots' initials correctly.
 - The sensor, the radio and reading scripts.
 
 Checked at run time, by a panic: that coordinates and counts don't overflow, that `locate` only
