@@ -53,3 +53,47 @@ stands for a new line.
 The owner has already settled two other gaps, which are as described: `correct` leaves the later maps
 of a long misplaced trip where they were, and long runs are slow even when nothing happens (adding
 `run 1000000` to examples/explore.txt takes 48 s).
+
+## 2027-01-08, second review, at 8934dce
+
+I found no new bug. The code hasn't changed since the review above, so its bug of speed is still open.
+
+### What I tried
+- The owner's ten-second case with 40 seeds, 20 other mazes, all robots starting together, and 11
+  other settings of the radio and thresholds. All 81 runs took under 6 s and left nothing uncertain.
+- 1,300 more seeded runs of explorers at noise 10 or 20, looking for ones that stop too soon.
+- 2,000 generated scripts with partial noise, loss and duplicates, delays, crashes and robots added
+  late. Each printed exactly what an earlier build does: half from before `team`, and half from before
+  `explore`. In each, every robot ended with the same list of maps. A long written route is no slower.
+- That noise, loss, duplicates and delay happen about as often as they're set to.
+- Seeds at their limits, bad options, a folder, closed input, a full disk, UTF-16, lone CRs, a script
+  given twice, drawings with negative coordinates, and mazes 200,000 squares wide or tall.
+- Heavy use of the other commands: 500 crashes (16 s), 5,000 repeats (5 s), a drawing on each of 1,500
+  ticks (9 s), and ten robots restarting at once with a delay of 100 (9 s, 514 MB).
+
+### For the owner to decide
+As above, `;` stands for a new line. The numbers go on from that list.
+
+4. **May retracted evidence come back to a robot that was down during the correction?** After
+   `#...#..#; robot ada 1 0; robot bob 1 0; carry ada 5 0; route ada E L; run 10; crash bob;
+   locate ada; restart bob`, neither robot has evidence for the free square 3 0. After `repeat ada bob`,
+   bob calls it blocked. That mends in two ticks, but if ada crashes first it's still so 1,000 ticks
+   later. Rule 3 in NOTES.md says that retracted evidence "never comes back, even if an old message
+   arrives after a crash". README.md only promises that for a robot that has heard of the correction.
+   Since bob had no way to know, I don't count it as a bug, but the two should agree.
+5. **Should `correct` warn when it leaves a robot lost after a restart?** In `#...#..#; robot ada 1 0;
+   carry ada 5 0; route ada L; run; crash ada; restart ada; correct ada 2 5 0; route ada E L; run;
+   score 3 0`, the only map with any evidence is put right. Yet ada is still lost, and goes on to call
+   that free square blocked. NOTES.md's rules give this, but README.md only warns of trips of over
+   eight scans, and this one had a single scan.
+6. **Should README.md warn that "finds nothing more to explore" doesn't mean the maze is mapped?** In
+   `#......#.#; robot ada 1 0; robot bob 1 0; carry ada 8 0; route ada L8; run 12; explore bob 100;
+   run`, ada's misplaced evidence walls bob in, and bob stops after 0 moves. Noise alone can do it too,
+   though rarely. In the exploring example's maze, `set noise 10; robot ada 1 1; explore ada 2000; run`
+   with `--seed 21` leaves about half of the maze unseen. That was one seed in 300.
+7. **Should a run that's stopped keep its output so far?** With output going to a file or a pipe,
+   `....; robot a 0 0; draw; run 1000000000000` wrote nothing when I stopped it after two seconds, not
+   even the drawing. So giving up on a slow run can lose its earlier results.
+8. **Should a drawing grow without limit?** In an open 41 by 31 hall with four robots at 0 0, I put one
+   back at the start after each of 100 laps, by `route a E40 S30; run; carry a 0 0`, with no `locate`.
+   One `draw` then printed 360 MB.
