@@ -57,6 +57,15 @@ test "a bad line for the team stops the script before anything runs" with scenar
   })
 }
 
+test "a mistyped move stops the script before anything runs" with scenarios {
+  word = each("NNE", "North")
+  stderr = "robomap: line 4: expected a move such as N, E3, S, W12 or L2, not {word}\n"
+  with_tool(() => {
+    expect run_command("", input: "....\nrobot ada 0 0\ndraw\nroute ada E2 {word}\n")
+      == CommandResult { exit_code: 1, stderr }
+  })
+}
+
 test "evidence is counted once, retracted, and stays retracted after a crash" with scenarios {
   input = two_robots + """
     carry ada 2 0

@@ -49,3 +49,9 @@ test "a bad line for the team is told both forms, and bad coordinates are refuse
   expect mistake_in(".\n{each("score", "team score")} 1 {bad}") == "2: expected a number, not {bad}"
   expect mistake_in(".\ndance").ends_with(", draw, score, maps, team")
 }
+
+test "a mistyped move is told what a move looks like, and quoted whole" {
+  word = each("X", "North", "NNE", "E3x", "E1.5", "N,E")
+  expect mistake_in(".\nroute ada {word}")
+    == "2: expected a move such as N, E3, S, W12 or L2, not {word}"
+}
