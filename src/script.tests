@@ -55,3 +55,42 @@ test "a mistyped move is told what a move looks like, and quoted whole" {
   expect mistake_in(".\nroute ada {word}")
     == "2: expected a move such as N, E3, S, W12 or L2, not {word}"
 }
+
+// What should come of a word in a route: its move and count, or a complaint.
+fn model_reading(word: Str) -> Text {
+  not_a_move = "expected a move such as N, E3, S, W12 or L2, not {word}"
+  if not "NESWL".has(word[0]) { return not_a_move }
+  if word.size == 1 { return "{word} 1" }
+
+  digits = if word[1] is '+' | '-' { word[2..] } else { word[1..] }
+  count = digits.parse_digits(10) else return not_a_move
+  if word[1] == '-' and count > 0 {
+    "expected a count from 0 to 2^56"
+  } else {
+    "{word[..1]} {count}"
+  }
+}
+
+fn reading(word: Str) -> Text {
+  script = parse(".\nroute ada {word}") catch e { return e.message }
+  :route(_, [leg]) = script.steps[0].command else panic("one word gave no single leg")
+  "{leg.move.letter} {leg.times}"
+}
+
+test "every short word is a move, has a negative count, or is quoted whole" {
+  symbols = ["N", "E", "S", "W", "L", "X", "e", "é", "0", "7", "+", "-", ".", ","]
+  var words: List<Text> = [""]
+  for _ in 0..4 {
+    words = words.flat_map(start => symbols.map(symbol => start + symbol))
+    for word in words { expect reading(word) == model_reading(word) }
+  }
+}
+
+test "a count that's too large is refused as a number, unless the move is mistyped too" {
+  expect reading("E72057594037927936") == "E 72057594037927936"
+  expect reading("E72057594037927937") == "expected a count from 0 to 2^56"
+
+  huge = each("99999999999999999999", "-99999999999999999999")
+  expect reading("E{huge}") == "expected a number, not {huge}"
+  expect reading("E{huge}x") == "expected a move such as N, E3, S, W12 or L2, not E{huge}x"
+}
