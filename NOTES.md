@@ -56,6 +56,8 @@ There are none.
   It includes maps that were lost the first time.
 - Drawings grow to include evidence that a misplaced robot put outside the maze.
 - A robot's name is ASCII letters and digits, and begins with a letter.
+- A move is its letter, alone or with a count, which may have a sign. Any other word in a route is
+  refused as not being a move, and quoted whole. A count that's out of range is refused as in `run`.
 - A line that can't be read stops the script before anything runs. A command that can't be done,
   such as crashing a robot that's down, stops it at that line.
 - A run has no size limit.

@@ -157,11 +157,18 @@ fn parse_name(word: Str) -> Text {
 // A letter alone is one move, and E3 is three.
 fn parse_leg(word: Str) -> Leg {
   for move in Move.all {
-    digits = word.strip_prefix(move.letter) else continue
-    return Leg { move, times: if digits.is_empty() { 1 } else { parse_count(digits) } }
+    count = word.strip_prefix(move.letter) else continue
+    if count.is_empty() { return Leg { move, times: 1 } }
+    if is_numeral(count) { return Leg { move, times: parse_count(count) } }
   }
 
   fail Expected { what: "a move such as N, E3, S, W12 or L2, not {word}" }
+}
+
+// Whether it's digits with an optional sign, however many there are.
+fn is_numeral(word: Str) -> Bool {
+  digits = word.strip_prefix("+") else word.trim_prefix("-")
+  not digits.is_empty() and digits.bytes.all(byte => byte.is_digit())
 }
 
 fn parse_square(x: Str, y: Str) -> Square { Square { x: parse_number(x), y: parse_number(y) } }
