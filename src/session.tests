@@ -72,6 +72,94 @@ test "locate and correct say what they moved" {
   ]
 }
 
+test "correct says that a robot stays lost, when a restart has begun a later map" {
+  source = """
+    #...#..#
+    robot ada 1 0
+    carry ada 5 0
+    route ada L
+    run
+    crash ada
+    restart ada
+    correct ada 2 5 0
+    route ada E L
+    run
+    score 3 0
+    """
+
+  expect output_of(source).join("\n") == """
+    tick 0: ada is carried to (5, 0), and thinks it's at (1, 0)
+    tick 1: ada crashes, and loses its peers' maps
+    tick 1: ada restarts
+    tick 1: ada moves its map 2 from (1, 0) to (5, 0)
+    tick 1: ada still thinks it's at (1, 0), since its latest map is 3
+    tick 3: square (3, 0)
+      robot  blocked  free  score  verdict
+      ada          2     0      2  blocked
+
+    """
+}
+
+test "correct says so after a full map too, but not of the latest one" {
+  source = """
+    #...#..#
+    robot ada 1 0
+    carry ada 5 0
+    route ada L8 E
+    run
+    correct ada 2 5 0
+    correct ada 3 6 0
+    route ada L
+    run
+    score 3 0
+    score 7 0
+    """
+
+  expect output_of(source).join("\n") == """
+    tick 0: ada is carried to (5, 0), and thinks it's at (1, 0)
+    tick 9: ada moves its map 2 from (1, 0) to (5, 0)
+    tick 9: ada still thinks it's at (2, 0), since its latest map is 3
+    tick 9: ada moves its map 3 from (2, 0) to (6, 0)
+    tick 10: square (3, 0)
+      robot  blocked  free  score  verdict
+      ada          0     0      0  uncertain
+
+    tick 10: square (7, 0)
+      robot  blocked  free  score  verdict
+      ada          2     0      2  blocked
+
+    """
+}
+
+test "locate never says so, even if it only moves an earlier map" {
+  source = """
+    #...#..#
+    robot ada 1 0
+    carry ada 5 0
+    route ada L
+    run
+    crash ada
+    restart ada
+    correct ada 3 5 0
+    locate ada
+    maps ada
+    """
+
+  expect output_of(source).join("\n") == """
+    tick 0: ada is carried to (5, 0), and thinks it's at (1, 0)
+    tick 1: ada crashes, and loses its peers' maps
+    tick 1: ada restarts
+    tick 1: ada moves its map 3 from (1, 0) to (5, 0)
+    tick 1: ada moves its map 2 from (1, 0) to (5, 0)
+    tick 1: ada holds
+      author  map  observations  corrections  position
+      ada       1             0            0  (1, 0)
+      ada       2             9            1  (5, 0)
+      ada       3             0            1  (5, 0)
+
+    """
+}
+
 // The rest of this file reads back what `draw` and `score` print, and compares it with a count of
 // the observations in each robot's maps.
 const names = ["ada", "bob", "cy"]
