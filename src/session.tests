@@ -2,7 +2,7 @@ import random
 import tasks
 import ./body { Body }
 import ./evidence { Majority, Reading }
-import ./grid { Square }
+import ./grid { Move, Square }
 
 const club: [u8] = embed "../examples/club.txt"
 
@@ -158,6 +158,43 @@ test "locate never says so, even if it only moves an earlier map" {
       ada       3             0            1  (5, 0)
 
     """
+}
+
+type Column = Int where 0 <= it <= 3
+type Episode = drive(Move, times: Column) | fill_map | carry(Column) | reboot | locate
+type Episodes = List<(Episode, Column)> where it.size <= 12
+
+// Each map is corrected in turn after every episode, and the robot's own list says which is latest.
+test "a correction either takes the robot along, or says where it's left" (episodes: Episodes) {
+  var session = session_after("....\nrobot bob 3 0\nrobot ada 0 0\nroute bob L99\nrun")
+  for (episode, x) in episodes {
+    lines = session.output(match episode {
+      :drive(move, times) => "route ada {move.letter}{times}\nrun"
+      :fill_map => "route ada L8\nrun"
+      :carry(to) => "carry ada {to} 0"
+      :reboot => "crash ada\nrestart ada"
+      :locate => "locate ada"
+    })
+
+    expect not lines.any(line => line.contains("still thinks"))
+
+    latest = session.output("maps ada").count(line => line.starts_with("  ada "))
+    for number in 1..=latest {
+      ada = copy session.world.bodies["ada"].robot
+      (from, believed) = (ada.atlas.maps[ada.own_id(number)].position, ada.believed_position())
+      start = "tick {session.world.radio.now}: ada"
+      moved = "{start} moves its map {number} from {from} to ({x}, 0)"
+      left = "{start} still thinks it's at {believed}, since its latest map is {latest}"
+
+      printed = session.output("correct ada {number} {x} 0")
+      shift = session.world.bodies["ada"].robot.believed_position().x - believed.x
+      if number == latest {
+        expect printed == [moved] and shift == x - from.x
+      } else {
+        expect printed == [moved, left] and shift == 0
+      }
+    }
+  }
 }
 
 // The rest of this file reads back what `draw` and `score` print, and compares it with a count of
