@@ -68,7 +68,7 @@ a comment. Time only passes in `run`.
 | `run [TICKS]` | Runs that long, or until the running robots finish their routes, stretches included. Allow more ticks for the news to spread. |
 | `carry NAME X Y` | Moves a robot without telling it where to. |
 | `locate NAME` | The robot learns where its maps really are, and corrects those that are out of place. |
-| `correct NAME MAP X Y` | The robot gives one of its maps that position, rightly or wrongly. No other map moves, and a map holds eight scans, so use `locate` after a longer misplaced trip. |
+| `correct NAME MAP X Y` | The robot gives one of its maps that position, rightly or wrongly. No other map moves. |
 | `crash NAME`, `restart NAME` | The robot goes down and loses its peers' maps, or comes back. |
 | `cut NAME NAME`, `join NAME NAME` | Breaks or mends the radio link between two robots. |
 | `repeat SENDER RECEIVER` | Delivers again every map that one has ever sent the other. |
@@ -88,6 +88,17 @@ a comment. Time only passes in `run`.
 | `range` | unlimited | How many steps the radio reaches, ignoring walls |
 | `evidence` | 2 | How many observations it takes to decide a square, from 1 up |
 | `majority` | 70 | The percentage of them that have to agree, from 51 to 100 |
+
+## Correcting
+
+A robot begins a new map after eight scans, and also whenever it's carried or restarted. Only a
+correction of its latest map changes where it thinks it is. So `correct` on any other map prints a
+second line, whether or not the robot is lost:
+
+    tick 1: ada moves its map 2 from (1, 0) to (5, 0)
+    tick 1: ada still thinks it's at (1, 0), since its latest map is 3
+
+If it is lost, correct the later maps too, or use `locate`, which puts them all right.
 
 ## Exploring
 

@@ -2,7 +2,7 @@
 import ./drawing
 import ./evidence { Thresholds }
 import ./reports
-import ./robot { Correction }
+import ./robot { Correction, Robot }
 import ./script { Adjustment, Command, Mistake }
 import ./stretch { Ending }
 import ./world { World }
@@ -45,6 +45,8 @@ fn Session.perform(edit self, command: Command, print: fn(Str)) {
     :correct(name, number, to) => {
       correction = @world.correct(name, number, to)
       print(@event(describe(correction)))
+      robot = @world.body(name).robot
+      if number != robot.map_count { print(@event(describe_unmoved(robot))) }
     }
     :crash(name) => {
       @world.crash(name)
@@ -109,6 +111,11 @@ fn Session.heading(self, caption: Str) -> Text {
 fn describe(correction: Correction) -> Text {
   Correction { id, from, to } = correction
   "{id.author} moves its map {id.number} from {from} to {to}"
+}
+
+fn describe_unmoved(robot: Robot) -> Text {
+  believed = robot.believed_position()
+  "{robot.name} still thinks it's at {believed}, since its latest map is {robot.map_count}"
 }
 
 fn describe_ending(name: Str, ending: Ending) -> Text {
