@@ -3,6 +3,13 @@ import cli
 import io
 import system
 import ./session
+import ./world { World }
+
+// No tick begins while anything that's been printed is still in the buffer, where stopping the run
+// would lose it.
+claim before World.tick(_, _) {
+  after Console.print(_) returned _ { Stdout.flush called }
+}
 
 // Runs a script of robots that map a maze together, and draws what each believes. With no SCRIPT,
 // it reads standard input. README.md lists the script's commands.
