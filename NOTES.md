@@ -19,6 +19,8 @@ There are none.
 10. Asking the team changes nothing: no robot learns anything, and the rest of the run prints what it
     would have printed, for any seed.
 11. With just one robot running, the team's counts and verdicts are that robot's.
+12. All that has been printed reaches the file or pipe before the next tick begins, so a run that's
+    stopped keeps it.
 
 ## Other rules
 - A position has no heading. Robots have a compass, so a correction slides a map and never turns it.

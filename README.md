@@ -12,6 +12,7 @@ back by publishing a new position for the map.
 
 With no file, it reads the script from standard input. The same script and seed give the same run. It
 exits with 1 for a mistake in the script, and with 2 for a bad option or a file that it can't read.
+A run that's stopped keeps all that it printed before its current tick, even in a file or a pipe.
 
 ## An example
 

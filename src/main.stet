@@ -20,13 +20,16 @@ data Options {
 
 Options is cli.Cli { script as "SCRIPT" }
 
+// If output is lost, the runtime says so as the program exits.
+fn flush() { _ = Stdout.flush() }
+
 fn main() -> u8 {
   options = cli.read<Options>("robomap") catch e { return cli.report(e) }
   source = io.reader_or_stdin(options.script?.path()).read_all() catch e {
     return io.report(2, "robomap: {e}")
   }
 
-  session.play(source, options.seed, line => Console.print(line)) catch e {
+  session.play(source, options.seed, line => Console.print(line), flush) catch e {
     return io.report(1, "robomap: line {e.line_number}: {system.unquoted_line(e.message)}")
   }
 

@@ -9,19 +9,19 @@ import ./world { World }
 
 type Session { world: World, thresholds: Thresholds = Thresholds {} }
 
-// Passes each line of output to `print` as the run goes on. Nothing runs unless the whole script
-// can be read.
-pub fn play(source: [u8], seed: Int, print: fn(Str)) {
+// Passes each line of output to `print` as the run goes on, and calls `flush` between any line and
+// the next tick. Nothing runs unless the whole script can be read.
+pub fn play(source: [u8], seed: Int, print: fn(Str), flush: fn()) {
   parsed = script.parse(source)
   var session = Session { world: World(parsed.maze, seed) }
   for step in parsed.steps {
-    session.perform(step.command, print) catch refusal {
+    session.perform(step.command, print, flush) catch refusal {
       fail Mistake { line_number: step.line_number, message: refusal.text() }
     }
   }
 }
 
-fn Session.perform(edit self, command: Command, print: fn(Str)) {
+fn Session.perform(edit self, command: Command, print: fn(Str), flush: fn()) {
   // Asking the team changes nothing, not even the random numbers that are still to come.
   claim if command is :team_draw(_) | :team_score(_) { succeeds and identical(self, old self) }
 
@@ -29,8 +29,7 @@ fn Session.perform(edit self, command: Command, print: fn(Str)) {
     :robot(name, start) => @world.add_robot(name, start)
     :route(name, legs) => @world.body(name).extend_route(legs)
     :explore(name, moves) => @world.body(name).add_stretch(moves)
-    :run(none) => while @world.is_anyone_driving() { @tick(print) }
-    :run(some(ticks)) => for _ in 0..ticks { @tick(print) }
+    :run(ticks) => @run(ticks, print, flush)
     :set(adjustment) => @adjust(adjustment)
     :carry(name, to) => {
       @world.carry(name, to)
@@ -85,8 +84,19 @@ fn Session.perform(edit self, command: Command, print: fn(Str)) {
   }
 }
 
-fn Session.tick(edit self, print: fn(Str)) {
-  for (name, ending) in @world.tick(@thresholds) { print(@event(describe_ending(name, ending))) }
+fn Session.run(edit self, ticks: Size?, print: fn(Str), flush: fn()) {
+  flush()
+  match ticks {
+    none => while @world.is_anyone_driving() { @tick(print, flush) }
+    some(count) => for _ in 0..count { @tick(print, flush) }
+  }
+}
+
+fn Session.tick(edit self, print: fn(Str), flush: fn()) {
+  for (name, ending) in @world.tick(@thresholds) {
+    print(@event(describe_ending(name, ending)))
+    flush()
+  }
 }
 
 fn Session.adjust(edit self, adjustment: Adjustment) {

@@ -8,7 +8,7 @@ const club: [u8] = embed "../examples/club.txt"
 
 fn output_of(source: [u8], seed: Int = 1) -> List<Text> {
   var lines = List<Text>()
-  play(source, seed, line => lines.push(line))
+  play(source, seed, line => lines.push(line), () => {})
   lines
 }
 
@@ -226,7 +226,10 @@ fn wandering_script(seed: Int) -> Text {
 
 fn Session.output(edit self, source: Str) -> List<Text> {
   var lines = List<Text>()
-  for step in script.parse(".\n{source}").steps { @perform(step.command, line => lines.push(line)) }
+  for step in script.parse(".\n{source}").steps {
+    @perform(step.command, line => lines.push(line), () => {})
+  }
+
   lines
 }
 
@@ -234,7 +237,7 @@ fn session_after(source: Str) -> Session {
   parsed = script.parse(source)
   var session = Session { world: World(parsed.maze, 1) }
   for step in parsed.steps {
-    session.perform(step.command, _ => {})
+    session.perform(step.command, _ => {}, () => {})
   }
 
   session
@@ -360,7 +363,7 @@ test "asking the team after every command changes nothing else that's printed" (
   parsed = script.parse(source)
   var session = Session { world: World(parsed.maze, seed) }, lines = List<Text>()
   for step in parsed.steps {
-    session.perform(step.command, line => lines.push(line))
+    session.perform(step.command, line => lines.push(line), () => {})
     _ = session.output("team draw\nteam score 0 0")
   }
 

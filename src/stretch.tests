@@ -5,7 +5,7 @@ const example: [u8] = embed "../examples/explore.txt"
 
 fn printed(source: [u8]) -> Text {
   var lines = List<Text>()
-  session.play(source, 1, line => lines.push(line))
+  session.play(source, 1, line => lines.push(line), () => {})
   lines.join("\n")
 }
 

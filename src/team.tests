@@ -90,7 +90,7 @@ const two_rooms = "########\n#...#..#\n########\n"
 // What a script prints, up to the blank line that ends its last drawing or table.
 fn printed(source: Str) -> Text {
   var output = ""
-  session.play(source, 1, line => output.add("{line}\n"))
+  session.play(source, 1, line => output.add("{line}\n"), () => {})
   expect output.ends_with("\n\n")
   output[..output.size - 2]
 }
