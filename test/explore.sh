@@ -2,38 +2,7 @@
 set -eu
 # Four robots finish exploring a 41 by 31 maze of corridors, at noise 10, within ten seconds.
 
-cat > maze <<'END'
-#########################################
-#.....#...#...........#.............#...#
-#####.###.#.###.#####.#.###.#######.###.#
-#...#...#...#...#.#...#.#.#.#.....#.....#
-#.#####.#####.###.#.###.#.#.#.#.#######.#
-#...#...#.....#...#...#.#.#.#.#.#.....#.#
-###.#.###.#####.#####.#.#.#.#.#.#.###.#.#
-#...#.#...#...#.......#...#.#.#.#.#.#.#.#
-#.###.#.#.#.#.###.#######.#.#.#.#.#.#.#.#
-#.....#.#.#.#...#...#...#.#.#.#...#.#...#
-#.#######.#.###.#.###.#.#.#.#####.#.#####
-#.#.......#.#.#.#.#...#...#.....#.#.....#
-#.###.###.#.#.#.###.###########.#.#.###.#
-#...#.#...#.#.#...#.#.#...#...#.#.#.#.#.#
-###.#.#.###.#.###.#.#.#.#.#.#.#.#.#.#.#.#
-#...#.#.#.....#...#.#.#.#.#.#...#...#...#
-#.###.###.#####.###.#.#.#.#.#########.###
-#.#.......#...#...#.#.#.#...#.....#...#.#
-#.#####.###.#.###.#.#.#.#####.###.#.###.#
-#.#...#...#.#...#.....#...#...#...#.#...#
-#.#.#.#####.###.#####.###.#.#######.###.#
-#...#.......#.#.#...#.#...#.#.....#...#.#
-#############.#.#.#.###.###.#.###.###.#.#
-#...#.........#...#.#...#.#...#.....#.#.#
-#.#.#.#######.#####.#.###.#.###.#####.#.#
-#.#.#.#...........#.#...#.....#.......#.#
-#.#.###.###########.###.#####.#########.#
-#.#.....#.....#...#...#...#.#.#.......#.#
-#.#######.###.#.#.###.###.#.#.###.###.#.#
-#...........#...#.........#.......#.....#
-#########################################
+cat "$(dirname "$0")/corridors.txt" - > maze <<'END'
 set noise 10
 robot r0 1 1
 explore r0 20000

@@ -1,0 +1,31 @@
+#########################################
+#.....#...#...........#.............#...#
+#####.###.#.###.#####.#.###.#######.###.#
+#...#...#...#...#.#...#.#.#.#.....#.....#
+#.#####.#####.###.#.###.#.#.#.#.#######.#
+#...#...#.....#...#...#.#.#.#.#.#.....#.#
+###.#.###.#####.#####.#.#.#.#.#.#.###.#.#
+#...#.#...#...#.......#...#.#.#.#.#.#.#.#
+#.###.#.#.#.#.###.#######.#.#.#.#.#.#.#.#
+#.....#.#.#.#...#...#...#.#.#.#...#.#...#
+#.#######.#.###.#.###.#.#.#.#####.#.#####
+#.#.......#.#.#.#.#...#...#.....#.#.....#
+#.###.###.#.#.#.###.###########.#.#.###.#
+#...#.#...#.#.#...#.#.#...#...#.#.#.#.#.#
+###.#.#.###.#.###.#.#.#.#.#.#.#.#.#.#.#.#
+#...#.#.#.....#...#.#.#.#.#.#...#...#...#
+#.###.###.#####.###.#.#.#.#.#########.###
+#.#.......#...#...#.#.#.#...#.....#...#.#
+#.#####.###.#.###.#.#.#.#####.###.#.###.#
+#.#...#...#.#...#.....#...#...#...#.#...#
+#.#.#.#####.###.#####.###.#.#######.###.#
+#...#.......#.#.#...#.#...#.#.....#...#.#
+#############.#.#.#.###.###.#.###.###.#.#
+#...#.........#...#.#...#.#...#.....#.#.#
+#.#.#.#######.#####.#.###.#.###.#####.#.#
+#.#.#.#...........#.#...#.....#.......#.#
+#.#.###.###########.###.#####.#########.#
+#.#.....#.....#...#...#...#.#.#.......#.#
+#.#######.###.#.#.###.###.#.#.###.###.#.#
+#...........#...#.........#.......#.....#
+#########################################
