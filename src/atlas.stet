@@ -1,16 +1,18 @@
 // An atlas is all that one robot knows of the floor: the latest copy that it has of each local map.
 //
-// It keeps no running scores. They're added up from the maps when they're wanted, so there's
-// nothing for an echo to add to, and nothing for a correction to leave behind.
+// Scores are added up from the maps when they're wanted. An explorer wants them on every tick, so
+// its atlas keeps a running total too.
 import ./evidence { Reading, Tally }
 import ./grid { Square }
 import ./local_map { LocalMap, MapId, Version, votes_from }
+import ./running_total { RunningTotal }
 
 pub type Atlas {
   pub readonly maps: Map<MapId, Frozen<LocalMap>> = Map(),
   // The latest correction heard for each map that has had any. This outlasts a crash even if the
   // map doesn't, or a late message could put retracted evidence back.
   corrections_heard: Map<MapId, Size> = Map(),
+  total: RunningTotal? = none,
 }
   // No local map is held twice, since each is filed under its own id.
   claim every id, map in @maps { map.id == id }
@@ -19,6 +21,14 @@ pub type Atlas {
   claim every id, map in @maps { map.corrections == @latest_correction(id) }
   claim every method {
     every id: MapId { @latest_correction(id) >= (old self).latest_correction(id) }
+  }
+
+  // A running total has exactly the evidence that's held, so no echo adds to it, and no correction
+  // or crash leaves anything behind in it.
+  claim if @total is some(total) {
+    every square: Square, reading: Reading {
+      total.votes(square, reading) == @votes(square, reading)
+    }
   }
 
 pub fn Atlas.new() -> Atlas { Atlas {} }
@@ -72,6 +82,14 @@ pub fn Atlas.merge(edit self, map: Frozen<LocalMap>) -> Bool {
 
   if not @is_news(map.value) { return false }
   if map.corrections > 0 { @corrections_heard[map.id] = map.corrections }
+  if edit @total is some(total) {
+    if @maps.get(map.id) is some(held) { total.lost.push(held) }
+    total.gained.push(map)
+
+    // If it has gone unused for this long, starting again is quicker than catching up.
+    if total.gained.size > @maps.size { @total = none }
+  }
+
   @maps[map.id] = map
   true
 }
@@ -92,7 +110,7 @@ pub fn Atlas.retract(edit self, id: MapId, corrections: Size) {
   }
 
   if corrections <= @latest_correction(id) { return }
-  _ = @maps.swap_remove(id)
+  if @maps.swap_remove(id) is some(held) and edit @total is some(total) { total.lost.push(held) }
   @corrections_heard[id] = corrections
 }
 
@@ -124,6 +142,7 @@ pub fn Atlas.keep_only(edit self, author: Str) {
   }
 
   @maps.retain((id, _) => id.author == author)
+  @total = none
 }
 
 pub fn Atlas.version_of(self, id: MapId) -> Version? {
@@ -176,7 +195,11 @@ pub data Tallies { by_square: Map<Square, Tally> = Map() }
 
 pub fn Tallies.at(self, square: Square) -> Tally { @by_square.get(square) else Tally {} }
 
-fn Tallies.add(edit self, map: LocalMap) {
+pub spec fn Tallies.votes(self, square: Square, reading: Reading) -> Int {
+  if reading is :blocked { @at(square).blocked } else { @at(square).free }
+}
+
+pub fn Tallies.add(edit self, map: LocalMap) {
   claim every square: Square {
     @at(square).blocked == (old self).at(square).blocked + map.votes(square, :blocked)
       and @at(square).free == (old self).at(square).free + map.votes(square, :free)
@@ -191,6 +214,25 @@ fn Tallies.add(edit self, map: LocalMap) {
     }
 
     @by_square.get_or_insert(map.position.plus(seen.offset), Tally {}).add(seen.reading)
+  }
+}
+
+// Takes back a map that was added. A square that's left with no evidence keeps an empty tally.
+pub fn Tallies.subtract(edit self, map: LocalMap) {
+  claim every square: Square {
+    @at(square).blocked == (old self).at(square).blocked - map.votes(square, :blocked)
+      and @at(square).free == (old self).at(square).free - map.votes(square, :free)
+  }
+
+  for done, seen in map.observations {
+    invariant every square: Square {
+      before = (old self).at(square)
+      taken = map.observations[..done]
+      @at(square).blocked == before.blocked - votes_from(taken, map.position, square, :blocked)
+        and @at(square).free == before.free - votes_from(taken, map.position, square, :free)
+    }
+
+    @by_square[map.position.plus(seen.offset)].subtract(seen.reading)
   }
 }
 
@@ -212,5 +254,20 @@ pub fn Atlas.tallies(self) -> Tallies {
     tallies.add(map.value)
   }
 
+  tallies
+}
+
+// Gives the same counts as `tallies`, but only adds up what has changed since it was last called.
+// A square whose evidence has gone may still be listed.
+pub fn Atlas.running_tallies(edit self) -> Tallies {
+  claim identical(@maps, old @maps) and identical(@corrections_heard, old @corrections_heard)
+  claim every square: Square, reading: Reading {
+    result.votes(square, reading) == @votes(square, reading)
+  }
+
+  var total = @total.take() else RunningTotal { tallies: @tallies() }
+  total.catch_up()
+  tallies = copy total.tallies
+  @total = total
   tallies
 }

@@ -51,3 +51,19 @@ test "a dropped map can be learned again, but not at its retracted position" {
   expect atlas.merge(Frozen.of(moved))
   expect atlas.walls() == [0, 1, 0, 1]
 }
+
+test "a running total is only kept while it's being used" {
+  var atlas = atlas_of([sighting("ada")]), map = sighting("ada")
+  expect atlas.total is none
+
+  is_used = each(false, true)
+  _ = atlas.running_tallies()
+  for _ in 0..5 {
+    map = map.extended([wall_ahead])
+    if is_used { _ = atlas.running_tallies() }
+    _ = atlas.merge(Frozen.of(map))
+  }
+
+  expect (atlas.total is not none) == is_used
+  expect atlas.running_tallies().at(column(1)) == Tally { blocked: 6 }
+}

@@ -55,8 +55,13 @@ fn Body.next_move(edit self, thresholds: Thresholds) -> (Move?, Ending?) {
 
   // In a stretch, the robot goes by its own view, wherever it really is.
   claim if (old @route)[0] is :stretch(_) {
-    result.0 == View.of(old @robot, thresholds).pick_move(old @index)
+    any view: View {
+      view.is_of(old @robot, thresholds) and result.0 == view.pick_move(old @index)
+    }
   }
+
+  // Picking a move changes nothing that the robot holds.
+  claim identical(@robot.atlas.maps, (old @robot).atlas.maps)
 
   // A stretch counts each move, and leaves the route just after its last, or when there's none.
   claim if (old @route)[0] is :stretch(earlier) {
@@ -78,7 +83,7 @@ fn Body.next_move(edit self, thresholds: Thresholds) -> (Move?, Ending?) {
       (move, none)
     }
     :stretch(stretch) => {
-      picked = View.of(@robot, thresholds).pick_move(@index)
+      picked = View.of(edit @robot, thresholds).pick_move(@index)
       ending = stretch.count(picked)
       if ending is not none { _ = @route.pop_front() }
       (picked, ending)

@@ -23,6 +23,13 @@ pub fn Tally.add(edit self, reading: Reading) {
   }
 }
 
+pub fn Tally.subtract(edit self, reading: Reading) {
+  match reading {
+    :blocked => @blocked -= 1
+    :free => @free -= 1
+  }
+}
+
 // Positive if the square is more likely blocked, and negative if it's more likely free.
 pub fn Tally.score(self) -> Int { @blocked - @free }
 

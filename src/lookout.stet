@@ -17,17 +17,21 @@ type Doubt = uncertain | doubtful_wall
 // What a robot's own drawing would show, and where the robot is in it.
 pub data View { tallies: Tallies, thresholds: Thresholds, position: Square }
 
-pub fn View.of(robot: Robot, thresholds: Thresholds) -> View {
-  // It has just the evidence that the robot holds now, so nothing that's retracted can linger.
-  claim every square: Square {
-    result.tallies.at(square).blocked == robot.atlas.votes(square, :blocked)
-      and result.tallies.at(square).free == robot.atlas.votes(square, :free)
-  }
+// Whether it has just the evidence that the robot holds now, so nothing that's retracted can
+// linger.
+pub spec fn View.is_of(self, robot: Robot, thresholds: Thresholds) -> Bool {
+  (@position.x, @position.y) == robot.whereabouts()
+    and @thresholds == thresholds
+    and every square: Square {
+      @tallies.at(square).blocked == robot.atlas.votes(square, :blocked)
+        and @tallies.at(square).free == robot.atlas.votes(square, :free)
+    }
+}
 
-  claim (result.position.x, result.position.y) == robot.whereabouts()
-  claim result.thresholds == thresholds
+pub fn View.of(edit robot: Robot, thresholds: Thresholds) -> View {
+  claim result.is_of(old robot, thresholds)
 
-  View { tallies: robot.atlas.tallies(), thresholds, position: robot.believed_position() }
+  View { tallies: robot.running_tallies(), thresholds, position: robot.believed_position() }
 }
 
 // The order in which a robot prefers equally good steps. Robots differ, so that they spread out.

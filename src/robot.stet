@@ -3,7 +3,7 @@
 // A robot keeps announcing which maps it has, and whoever hears it answers with those that it
 // lacks. So nothing needs acknowledging: the next announcement makes up for a lost message or a
 // crash.
-import ./atlas { Atlas, Summary }
+import ./atlas { Atlas, Summary, Tallies }
 import ./evidence { Reading }
 import ./grid { Offset, Square }
 import ./local_map { LocalMap, MapId, Observation, votes_from }
@@ -102,6 +102,8 @@ pub fn Robot.believed_position(self) -> Square {
 
   @current_map().position.plus(@traveled)
 }
+
+pub fn Robot.running_tallies(edit self) -> Tallies { @atlas.running_tallies() }
 
 fn Robot.begin_map(edit self, position: Square) {
   claim @whereabouts() == (position.x, position.y)

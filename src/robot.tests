@@ -76,6 +76,7 @@ type Step =
   | deliver(Who, u8)
   | announce(Who)
   | overhear(Who, u8)
+  | use_running_total(Who)
 
 // A map as it was at some time, with its observations on the floor's own squares.
 data Snapshot { time: Int = 0, corrected_at: Int = 0, x: Int, seen: List<(Int, Reading)> = [] }
@@ -176,6 +177,10 @@ fn check_against_model(steps: [Step]) {
           if key.0 != who { models[who].hear_of_correction(key, corrected_at) }
         }
       }
+      :use_running_total(who) => {
+        counts = robots[who].running_tallies().by_square.filter((_, tally) => tally != Tally {})
+        expect counts == models[who].tallies()
+      }
     }
 
     for author, robot in robots {
@@ -196,9 +201,9 @@ test "every robot's tallies match the model's after every step" (steps: List<Ste
 
 test "they match in long runs that are mostly deliveries" {
   var rng = random.new(each(0..10))
-  check_against_model(List.filled_by(250, _ => {
+  check_against_model(List.filled_by(300, _ => {
     (who, small) = (rng.below(3), rng.below(4))
-    match rng.below(15) {
+    match rng.below(18) {
       0 => Step.see(who, :free, small)
       1 => Step.see(who, :blocked, small)
       2 => Step.move(who)
@@ -207,6 +212,7 @@ test "they match in long runs that are mostly deliveries" {
       5 => Step.crash(who)
       6 => Step.announce(who)
       7 | 8 => Step.overhear(who, u8(small))
+      9..=11 => Step.use_running_total(who)
       else => Step.deliver(who, u8(rng.below(256)))
     }
   }))

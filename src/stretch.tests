@@ -247,6 +247,73 @@ test "a crashed robot's stretch waits, with its count" {
     """
 }
 
+test "explorers that contradict each other finish once the misplaced one is located" {
+  source = """
+    #...#..#
+    robot ada 1 0
+    robot bob 1 0
+    carry ada 5 0
+    explore ada 200
+    explore bob 200
+    run 20
+    score 3 0
+    locate ada
+    run
+    score 3 0
+    """
+
+  expect printed(source) == """
+    tick 0: ada is carried to (5, 0), and thinks it's at (1, 0)
+    tick 20: square (3, 0)
+      robot  blocked  free  score  verdict
+      ada         18    17      1  uncertain
+      bob         17    18     -1  uncertain
+
+    tick 20: ada moves its map 2 from (1, 0) to (5, 0)
+    tick 20: ada moves its map 3 from (2, 0) to (6, 0)
+    tick 20: ada moves its map 4 from (2, 0) to (6, 0)
+    tick 24: ada finds nothing more to explore, after 23 moves
+    tick 28: bob finds nothing more to explore, after 27 moves
+    tick 28: square (3, 0)
+      robot  blocked  free  score  verdict
+      ada          0    22    -22  free
+      bob          0    22    -22  free
+
+    """
+}
+
+test "an explorer loses its peer's evidence in the middle of a stretch" {
+  source = """
+    #......#
+    set evidence 6
+    robot ada 1 0
+    robot bob 6 0
+    explore ada 200
+    explore bob 200
+    run 9
+    crash bob
+    cut ada bob
+    restart bob
+    run 3
+    set evidence 9
+    run
+    score 2 0
+    """
+
+  expect printed(source) == """
+    tick 9: bob crashes, and loses its peers' maps
+    tick 9: the link between ada and bob is cut
+    tick 9: bob restarts
+    tick 31: bob finds nothing more to explore, after 30 moves
+    tick 33: ada finds nothing more to explore, after 32 moves
+    tick 33: square (2, 0)
+      robot  blocked  free  score  verdict
+      ada          0    27    -27  free
+      bob          0    14    -14  free
+
+    """
+}
+
 test "bumping into a wall counts as a move" {
   source = """
     ###
