@@ -1,7 +1,7 @@
 #!/usr/bin/env bash
 set -eu
 # Exploring with a misplaced robot takes at most twice as long as the same number of written moves.
-# This takes about a minute, so run it by hand, after `stet build`.
+# This takes two or three minutes, so run it by hand, after `stet build`.
 top=$(cd "$(dirname "$0")/.." && pwd)
 PROGRAM=${PROGRAM:-$top/tmp/main}
 . "$top/test/pace.bash"

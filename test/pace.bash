@@ -17,8 +17,8 @@ play_timed() (
   echo $((10#$(tr -cd 0-9 < "$1.time"))) > "$1.ms"
 )
 
-# keeps_pace NAME MOVES COMMANDS, with a ; for each new line. In the 41 by 31 maze, each stretch has to
-# make that many moves, and the run may take twice as long as with written moves in their place.
+# keeps_pace NAME MOVES COMMANDS, with a ; for each new line. In the 41 by 31 maze, each stretch has
+# to make that many moves, and the run may take twice as long as with written moves in their place.
 keeps_pace() {
   tr ';' '\n' <<< "$3" | cat "$corridors" - > exploring
   sed -E "s/explore (r[0-9]) [0-9]+/route \1 L$2/" exploring > written

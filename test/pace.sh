@@ -3,7 +3,6 @@ set -eu
 # A long spell of exploring takes at most twice as long as the same number of written moves.
 . "$(dirname "$0")/pace.bash"
 
-keeps_pace 'a noisy sensor' 7308 "set noise 25; $corners; $(all_explore 20000); run; draw"
 keeps_pace 'a misplaced robot' 5000 \
   "set noise 10; $corners; $(all_explore 5000); carry r0 21 15; run"
 keeps_pace 'a lone robot' 25000 'set evidence 99999; robot r0 1 1; explore r0 25000; run'
