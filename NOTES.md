@@ -7,13 +7,15 @@ There are none.
 1. An observation counts exactly once, however many robots relay it and however often.
 2. Correcting a local map's position takes all of its evidence off the old squares and puts it on
    the new ones. No other map's evidence moves.
-3. Evidence that a robot has retracted never comes back, even if an old message arrives after a crash.
+3. Retracted evidence never comes back to a robot that has made or heard of the correction, even if an
+   old message arrives after a crash. Any other robot can still be given it, as by `repeat` to one
+   that was down during the correction.
 4. A square with too little evidence, or closely balanced evidence, is always shown as uncertain.
 5. No crash and no message loses or changes a robot's own observations.
 6. Robots that can reach each other for long enough end up with the same scores, whatever the radio
    lost, repeated or reordered before.
 7. An exploring robot's choice never depends on the real maze, where it really is, or evidence that
-   it doesn't hold now, such as retracted evidence.
+   it doesn't hold now. It goes by all that it holds, whatever was repeated, corrected or lost.
 8. An exploring robot only tries to step onto a square that it shows as free.
 9. A stretch of exploring never exceeds its moves, and ends early only if there's no lookout.
 10. Asking the team changes nothing: no robot learns anything, and the rest of the run prints what it
@@ -56,7 +58,7 @@ There are none.
   arrives while its receiver is down.
 - `repeat` delivers at once, newest first, whatever the radio is like and even if the sender is down.
   It includes maps that were lost the first time.
-- Drawings grow to include evidence that a misplaced robot put outside the maze.
+- Drawings grow to include evidence that a misplaced robot put outside the maze, with no size limit.
 - A robot's name is ASCII letters and digits, and begins with a letter.
 - A move is its letter, alone or with a count, which may have a sign. Any other word in a route is
   refused as not being a move, and quoted whole. A count that's out of range is refused as in `run`.

@@ -72,7 +72,7 @@ a comment. Time only passes in `run`.
 | `correct NAME MAP X Y` | The robot gives one of its maps that position, rightly or wrongly. No other map moves. |
 | `crash NAME`, `restart NAME` | The robot goes down and loses its peers' maps, or comes back. |
 | `cut NAME NAME`, `join NAME NAME` | Breaks or mends the radio link between two robots. |
-| `repeat SENDER RECEIVER` | Delivers again every map that one has ever sent the other. |
+| `repeat SENDER RECEIVER` | Delivers again every map that one has ever sent the other. That can give retracted evidence to a robot that hasn't heard of the correction, such as one that was down at the time. |
 | `draw [CAPTION]` | Draws the maze, and each robot's free, blocked and uncertain squares. |
 | `score X Y` | Prints each robot's evidence for a square. The score is blocked readings minus free ones. |
 | `maps NAME` | Lists the local maps that a robot holds. |
@@ -118,8 +118,12 @@ finding that there's no lookout, and the route goes on at the next tick:
     tick 8: ada stops exploring, after 8 moves
     tick 14: ada finds nothing more to explore, after 13 moves
 
-If `noise` leaves too few right readings to make a `majority`, a robot may spend all of its moves
-looking at one square.
+"Finds nothing more to explore" doesn't mean that the maze is mapped. Misplaced evidence or noise can
+put false walls in a robot's drawing, and wall it in with much of the maze unseen.
+
+A robot never gives up on a square. If `noise` leaves too few right readings to make a `majority`, it
+may spend all of its moves looking at one. Even with no noise, a misplaced robot and a peer can
+contradict each other until their moves run out.
 
 ## Asking the team
 
@@ -134,6 +138,10 @@ that each saw a square once can settle it together:
 An observation counts once however many robots hold it, and a copy that any running robot knows to be
 retracted doesn't count. A crashed robot isn't asked, and with none running every square is uncertain.
 Asking changes nothing: no robot learns from it.
+
+The team can show less than one of its running robots. That robot may still count a copy that another
+knows to be retracted, and the team has none of that map until a running robot holds the corrected
+copy. Pooled readings can also disagree, and leave a square uncertain that one robot had decided.
 
 The team's panel covers the same area as `draw`. It has each running robot's initial where that robot
 thinks it is, or `+` where there are several.
@@ -170,7 +178,7 @@ Proved:
 - **Correcting.** When a robot corrects a map, or receives a newly corrected copy, all of the old
   copy's evidence leaves the old squares. The corrected copy counts once, and no other map moves.
 - **Retracting for good.** A robot announces every correction that it knows of. A peer that hears this
-  drops its copies from before those corrections, and no others. Once a robot has heard of a
+  drops its copies from before those corrections, and no others. Once a robot has made or heard of a
   correction, it never again holds an earlier copy, even after a crash. Until then, it still takes and
   relays such copies.
 - **A robot's own maps.** It always holds all of them. Only a scan changes their observations, by

@@ -314,6 +314,12 @@ test "an explorer loses its peer's evidence in the middle of a stretch" {
     """
 }
 
+test "a peer's misplaced evidence can wall an explorer in" {
+  lost = "#......#.#\nrobot ada 1 0\nrobot bob 1 0\ncarry ada 8 0\nroute ada L8\nrun 12"
+  expect printed("{lost}\nexplore bob 100\nrun").lines().last()
+    == "tick 13: bob finds nothing more to explore, after 0 moves"
+}
+
 test "bumping into a wall counts as a move" {
   source = """
     ###

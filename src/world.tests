@@ -108,6 +108,23 @@ test "a robot that hears of a correction stops showing and relaying the old copy
   expect world.body("cy").robot.atlas.tallies().at(starts[2]) == Tally { free: 2 }
 }
 
+test "a repeat gives retracted evidence to a robot that was down, until it hears of the correction" {
+  var world = three_robots()
+  world.body("ada").extend_route([Leg { move: :look, times: 2 }])
+  world.wait(10)
+  world.crash("bob")
+  _ = world.correct("ada", 1, starts[2])
+  world.restart("bob")
+  _ = world.repeat("ada", "bob")
+  expect world.sightings() == [0, 2, 2]
+
+  world.wait(10)
+  world.crash("bob")
+  world.restart("bob")
+  _ = world.repeat("ada", "bob")
+  expect world.sightings() == [0, 0, 0]
+}
+
 test "an explorer goes back over the squares of a peer's map once it hears of the retraction" {
   var world = three_robots()
   is_retracted = each(false, true)
