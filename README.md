@@ -149,27 +149,31 @@ thinks it is, or `+` where there are several.
 ## How it works
 
 The rules that a robot follows are in src/robot.stet, atlas.stet, local_map.stet, evidence.stet,
-lookout.stet and stretch.stet. The other modules simulate its surroundings and run the script.
+running_total.stet, lookout.stet and stretch.stet. The other modules simulate its surroundings and run
+the script.
 
 Robots never exchange scores. A local map has an id and a version, only its author changes it, and
 each robot keeps the latest copy that it has heard. On every tick a robot announces which versions it
 has, and its peers answer with what it lacks. It also announces every correction that it knows of, so
 that its peers drop their retracted copies without waiting for the new ones. Scores are added up
-afresh from the copies.
+afresh from the copies, except that an explorer keeps a running total, and only recounts the copies
+that have come or gone.
 
 An announcement lists every map, so a route that's twice as long takes about four times as long to
 simulate. Five robots took under a second for 1,000 moves each, and 50 s and 110 MB for 14,000. Twice
 as many robots take about eight times as long, and thirty took 9 s for 500 moves each. A long `delay`
 costs memory: at 1,000 ticks, five robots with 1,000 moves each needed 600 MB.
 
-An exploring robot adds up its scores on every tick, so its time grows in the same way. At noise 10,
-four robots finished a 41 by 31 maze of corridors in 2 s, and an 81 by 61 one in 26 s and 33 MB.
+Exploring costs what as many written moves do, plus a search for the nearest lookout on each move. At
+noise 10, four robots finished a 41 by 31 maze of corridors in 1 s, and an 81 by 61 one in 6 s and
+34 MB. In the smaller maze, noise 25 took them 7 s for 7,308 moves each, and a misplaced robot 54 s
+for 20,000. As many written moves took 6 s and 53 s.
 
 ## What's proved and what's tested
 
-The proofs cover the rules that a robot follows, how the team's maps are pooled, and single rows of
-output. The simulation that puts them together is only tested. A proof doesn't rule out a panic or an
-endless loop unless it says so.
+The proofs cover the rules that a robot follows, how the team's maps are pooled, single rows of
+output and when it's flushed. The simulation that puts them together is only tested. A proof doesn't
+rule out a panic or an endless loop unless it says so.
 
 Proved:
 - **Counting once.** Each reading in a scan counts once, on the square that the robot thinks it saw. A
@@ -194,7 +198,8 @@ Proved:
   back to an earlier version of a map to get there. This rests on two assumptions: copies of a map
   that have the same version are identical, and no peer has a later version than the map's author.
 - **Exploring.** A robot picks its move from the evidence that it holds now, where it thinks it is,
-  the settings and its order of preference, and from nothing else. The move is the one that the rules
+  the settings and its order of preference, and from nothing else. Its running total has exactly that
+  evidence, whatever was repeated, corrected or lost in a crash. The move is the one that the rules
   under "Exploring" give, ties included, and never a step onto a square that it doesn't show as free.
   A stretch counts each move. It reports that it's over exactly when it has used its last move or
   there's no lookout. That the robot then leaves the stretch, and so never exceeds its moves, is only
@@ -204,6 +209,7 @@ Proved:
   evidence can come back in the team's view, if every robot that knows of the correction crashes. Its
   squares are judged as a robot's are, and with one robot running its counts are that robot's. Asking
   it leaves the robots, the radio, the settings and the random numbers exactly as they were.
+- **Stopping a run.** Standard output is flushed between any line that's printed and the next tick.
 
 Only tested:
 - That robots come to agree over a radio that stays bad, or through a relay, and that the two
@@ -220,7 +226,12 @@ Only tested:
 - That `draw`, `score`, `team draw` and `team score` use the script's settings, and put each symbol and
   row under the right name, column and row number. That a drawing covers the chosen area, and shows
   the real maze and the robots' initials correctly.
+- That `correct` says when it leaves a robot where it was, and that a killed run's output is in its
+  file or pipe.
+- That long runs of exploring in the 41 by 31 maze take at most twice as long as written moves. The
+  longest is slow/misplaced.sh, which is run by hand.
 - The sensor, the radio and reading scripts.
 
-Checked at run time, by a panic: that coordinates and counts don't overflow, that `locate` only
-looks up maps that the robot has made, and that no move is taken from an empty route or stretch.
+Checked at run time, by a panic: that coordinates and counts don't overflow, that a running total
+only takes back readings that it has, that `locate` only looks up maps that the robot has made, and
+that no move is taken from an empty route or stretch.
