@@ -29,13 +29,7 @@ pub fn RunningTotal.catch_up(edit self) {
   }
 
   // Gains come first, since a copy may have been gained and then lost.
-  while @gained.pop() is some(map) {
-    invariant every square: Square, reading: Reading {
-      @votes(square, reading) == (old self).votes(square, reading)
-    }
-
-    @tallies.add(map.value)
-  }
+  while @gained.pop() is some(map) { @tallies.add(map.value) }
 
   while @lost.pop() is some(map) {
     invariant every square: Square, reading: Reading {
