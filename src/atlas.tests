@@ -1,12 +1,7 @@
-import ./grid { Offset }
-import ./local_map { Observation }
-
-const wall_ahead = Observation { offset: Offset { east: 1 }, reading: :blocked }
-
-fn column(x: Int) -> Square { Square { x, y: 0 } }
+import ./helpers { column, wall_ahead, walls }
 
 // A map at column 0 that has seen a wall in column 1.
-fn sighting(author: Str) -> LocalMap {
+fn map_by(author: Str) -> LocalMap {
   LocalMap { id: MapId { author, number: 1 }, position: column(0), observations: [wall_ahead] }
 }
 
@@ -16,44 +11,39 @@ fn atlas_of(maps: [LocalMap]) -> Atlas {
   atlas
 }
 
-// How often each of the first four columns has been seen blocked.
-fn Atlas.walls(self) -> List<Int> {
-  List.filled_by(4, x => Int(@tallies().at(column(x)).blocked))
-}
-
 test "an echo adds nothing, but a second witness does" {
-  expect atlas_of([sighting("ada"), sighting("ada")]).walls() == [0, 1, 0, 0]
-  expect atlas_of([sighting("ada"), sighting("bob")]).walls() == [0, 2, 0, 0]
+  expect walls(atlas_of([map_by("ada"), map_by("ada")])) == [0, 1, 0, 0, 0]
+  expect walls(atlas_of([map_by("ada"), map_by("bob")])) == [0, 2, 0, 0, 0]
 }
 
 test "a correction moves its own map's evidence and no other's" {
-  atlas = atlas_of([sighting("ada"), sighting("bob"), sighting("ada").corrected(column(2))])
-  expect atlas.walls() == [0, 1, 0, 1]
+  atlas = atlas_of([map_by("ada"), map_by("bob"), map_by("ada").corrected(column(2))])
+  expect walls(atlas) == [0, 1, 0, 1, 0]
 }
 
 test "the latest copy wins, in any order and with any repeats" {
-  first = sighting("ada")
+  first = map_by("ada")
   moved = first.extended([wall_ahead]).corrected(column(2))
   copies = [first, first.extended([wall_ahead]), moved, moved.extended([wall_ahead])]
-  walls = [[0, 1, 0, 0], [0, 2, 0, 0], [0, 0, 0, 2], [0, 0, 0, 3]]
+  expected = [[0, 1, 0, 0, 0], [0, 2, 0, 0, 0], [0, 0, 0, 2, 0], [0, 0, 0, 3, 0]]
 
   (a, b, c) = (each(0..4), each(0..4), each(0..4))
-  expect atlas_of([copies[a], copies[b], copies[c]]).walls() == walls[max(a, max(b, c))]
+  expect walls(atlas_of([copies[a], copies[b], copies[c]])) == expected[max(a, max(b, c))]
 }
 
 test "a dropped map can be learned again, but not at its retracted position" {
-  moved = sighting("ada").corrected(column(2))
-  var atlas = atlas_of([sighting("bob"), moved])
+  moved = map_by("ada").corrected(column(2))
+  var atlas = atlas_of([map_by("bob"), moved])
   atlas.keep_only("bob")
-  expect atlas.walls() == [0, 1, 0, 0]
+  expect walls(atlas) == [0, 1, 0, 0, 0]
 
-  expect not atlas.merge(Frozen.of(sighting("ada")))
+  expect not atlas.merge(Frozen.of(map_by("ada")))
   expect atlas.merge(Frozen.of(moved))
-  expect atlas.walls() == [0, 1, 0, 1]
+  expect walls(atlas) == [0, 1, 0, 1, 0]
 }
 
 test "a running total is only kept while it's being used" {
-  var atlas = atlas_of([sighting("ada")]), map = sighting("ada")
+  var atlas = atlas_of([map_by("ada")]), map = map_by("ada")
   expect atlas.total is none
 
   is_used = each(false, true)

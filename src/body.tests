@@ -1,11 +1,10 @@
 import ./evidence { Tally }
+import ./helpers { column, maze_of }
 
-fn column(x: Int) -> Square { Square { x, y: 0 } }
 fn ada() -> Body { Body("ada", 0, column(0), chance.for_sensor(1, 0)) }
 
 fn Body.follow(edit self, move: Move, times: Size, noise: Percent = 0) {
-  var maze = Maze {}
-  maze.add_row("..#..")
+  maze = maze_of(["..#.."])
   @extend_route([Leg { move, times }])
   while @is_driving() { _ = @drive(maze, noise, Thresholds {}) }
 }

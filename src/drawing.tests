@@ -1,17 +1,10 @@
 import ./body { Leg }
 import ./grid { Offset }
-import ./maze { Maze }
+import ./helpers { look, wait, world_of }
 
 fn corridor(length: Size) -> World {
-  var maze = Maze {}
-  for symbol in ["#", ".", "#"] { maze.add_row("#{symbol.repeat(length)}#") }
-  var world = World(maze, 1)
-  world.add_robot("ada", Square { x: 1, y: 1 })
-  world
-}
-
-fn World.finish_routes(edit self) {
-  while @is_anyone_driving() { _ = @tick(Thresholds {}) }
+  wall = "#".repeat(length + 2)
+  world_of([wall, "#{".".repeat(length)}#", wall], [("ada", Square { x: 1, y: 1 })])
 }
 
 test "squares that were seen once, or never, are uncertain, even under the robot" {
@@ -19,7 +12,7 @@ test "squares that were seen once, or never, are uncertain, even under the robot
   expect draw(world, Thresholds {})[3] == "1 ██·a· · · ██    ░░░a░░░░░░░░"
 
   world.body("ada").extend_route([Leg { move: :look, times: 2 }, Leg { move: :east, times: 1 }])
-  world.finish_routes()
+  wait(edit world, 3)
   expect draw(world, Thresholds {}) == [
     "  the real maze   ada",
     "  0         5     0         5",
@@ -31,8 +24,7 @@ test "squares that were seen once, or never, are uncertain, even under the robot
 
 test "evidence that's misplaced outside the maze is drawn" {
   var world = corridor(4)
-  world.body("ada").extend_route([Leg { move: :look, times: 2 }])
-  world.finish_routes()
+  look(edit world, "ada", 2)
   _ = world.correct("ada", 1, Square { x: 0, y: 0 })
   world.crash("ada")
   expect draw(world, Thresholds {}) == [
@@ -61,8 +53,7 @@ test "panels that don't fit the page go below, and robots on one square are a pl
 
 test "the team is drawn over the same area as the robots, even where only a crashed one has been" {
   var world = corridor(4)
-  world.body("ada").extend_route([Leg { move: :look, times: 2 }])
-  world.finish_routes()
+  look(edit world, "ada", 2)
   _ = world.correct("ada", 1, Square { x: 0, y: 0 })
   world.crash("ada")
   expect draw_team(world, Thresholds {}) == [

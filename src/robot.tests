@@ -1,43 +1,35 @@
 import random
 import ./evidence { Tally }
+import ./helpers { column, names, wall_ahead, walls }
 
 const east = Offset { east: 1 }
-const wall_ahead = [Observation { offset: east, reading: :blocked }]
-
-fn column(x: Int) -> Square { Square { x, y: 0 } }
-
-// How often each of the first five columns has been seen blocked.
-fn Robot.walls(self) -> List<Int> {
-  tallies = @atlas.tallies()
-  List.filled_by(5, x => Int(tallies.at(column(x)).blocked))
-}
 
 test "a full map is followed by a new one, from where the robot has got to" {
   var ada = Robot("ada", column(0))
-  for _ in 0..72 { ada.record(wall_ahead) }
+  for _ in 0..72 { ada.record([wall_ahead]) }
   expect ada.map_count == 1
 
   ada.travel(east)
-  ada.record(wall_ahead)
+  ada.record([wall_ahead])
   expect ada.map_count == 2
-  expect ada.walls() == [0, 72, 1, 0, 0]
+  expect walls(ada.atlas) == [0, 72, 1, 0, 0]
 }
 
 test "a correction moves the robot and what it saw while lost, but not what it saw before" {
   var ada = Robot("ada", column(0))
-  ada.record(wall_ahead)
+  ada.record([wall_ahead])
   ada.lose_track()
   ada.travel(east)
-  ada.record(wall_ahead)
-  expect ada.walls() == [0, 1, 1, 0, 0]
+  ada.record([wall_ahead])
+  expect walls(ada.atlas) == [0, 1, 1, 0, 0]
 
   expect ada.correct(2, column(2))
     == Correction { id: ada.own_id(2), from: column(0), to: column(2) }
-  expect ada.walls() == [0, 1, 0, 0, 1]
+  expect walls(ada.atlas) == [0, 1, 0, 0, 1]
   expect ada.believed_position() == column(3)
 
-  ada.record(wall_ahead)
-  expect ada.walls() == [0, 1, 0, 0, 2]
+  ada.record([wall_ahead])
+  expect walls(ada.atlas) == [0, 1, 0, 0, 2]
 }
 
 test "a map that doesn't exist can't be corrected" {
@@ -54,12 +46,12 @@ fn Robot.learn_from(edit self, take peer: Robot) -> Int {
 
 test "a map is relayed by robots that didn't make it, and only to those that lack it" {
   var ada = Robot("ada", column(0)), bob = Robot("bob", column(1)), cy = Robot("cy", column(2))
-  ada.record(wall_ahead)
+  ada.record([wall_ahead])
   expect bob.learn_from(ada) == 1
   expect cy.learn_from(bob) == 2
   expect cy.learn_from(ada) == 0
   expect ada.learn_from(cy) == 2
-  for robot in [ada, bob, cy] { expect robot.walls() == [0, 1, 0, 0, 0] }
+  for robot in [ada, bob, cy] { expect walls(robot.atlas) == [0, 1, 0, 0, 0] }
 }
 
 // The rest of this file plays three robots against a network that can deliver any message that was
@@ -130,7 +122,7 @@ data Sent { author: Int, index: Int, message: Message, snapshot: Snapshot }
 data Announced { message: Message, corrections: Map<(Int, Int), Int> }
 
 fn check_against_model(steps: [Step]) {
-  var robots = ["ada", "bob", "cy"].map(name => Robot(name, column(0)))
+  var robots = names.map(name => Robot(name, column(0)))
   var models = List.filled(3, ModelRobot {}), sent = List<Sent>(), announced = List<Announced>()
   for before, step in steps {
     time = before + 1

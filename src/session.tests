@@ -3,6 +3,7 @@ import tasks
 import ./body { Body }
 import ./evidence { Majority, Reading }
 import ./grid { Move, Square }
+import ./helpers { names }
 
 const club: [u8] = embed "../examples/club.txt"
 
@@ -199,7 +200,6 @@ test "a correction either takes the robot along, or says where it's left" (episo
 
 // The rest of this file reads back what `draw` and `score` print, and compares it with a count of
 // the observations in each robot's maps.
-const names = ["ada", "bob", "cy"]
 
 // Noisy robots wander and are misplaced in a maze whose drawings may not fit side by side.
 fn wandering_script(seed: Int) -> Text {

@@ -3,139 +3,128 @@ import ./atlas { Tallies }
 import ./body { Leg }
 import ./evidence { Reading, Tally }
 import ./grid { Move }
+import ./helpers { look, names, wait, world_of }
 import ./local_map { MapId }
 import ./lookout { View }
 import ./radio { Conditions }
 import ./team
 
 const rows = [".....", ".#.#.", "...#."]
-const names = ["ada", "bob", "cy"]
 const starts = [Square { x: 0, y: 0 }, Square { x: 2, y: 0 }, Square { x: 4, y: 0 }]
 
-fn three_robots(seed: Int = 1) -> World {
-  var maze = Maze {}
-  for row in rows { maze.add_row(row) }
-  var world = World(maze, seed)
-  for who, name in names { world.add_robot(name, starts[who]) }
-  world
+// Three robots along the top of that maze, two steps apart.
+fn robots_in_a_row(seed: Int = 1) -> World {
+  world_of(rows, List.filled_by(3, who => (names[who], starts[who])), seed)
 }
 
-fn World.wait(edit self, ticks: Int) {
-  for _ in 0..ticks { _ = @tick(Thresholds {}) }
-}
-
-// How many observations each robot has of the square where ada starts.
-fn World.sightings(self) -> List<Int> {
+// How many free readings each robot has of the square where ada starts.
+fn World.readings_of_start(self) -> List<Int> {
   @bodies.map((_, body) => Int(body.robot.atlas.tallies().at(starts[0]).free))
 }
 
 test "an observation reaches a robot that's out of range, but only while the relay is running" {
-  var world = three_robots()
+  var world = robots_in_a_row()
   world.radio.conditions.range = 2
   world.body("ada").extend_route([Leg { move: :look, times: 1 }])
   world.crash("bob")
-  world.wait(20)
-  expect world.sightings() == [1, 0, 0]
+  wait(edit world, 20)
+  expect world.readings_of_start() == [1, 0, 0]
 
   world.restart("bob")
-  world.wait(20)
-  expect world.sightings() == [1, 1, 1]
+  wait(edit world, 20)
+  expect world.readings_of_start() == [1, 1, 1]
   expect world.repeat("bob", "cy").news == 0
 
   for name in names { world.crash(name) }
-  expect world.sightings() == [1, 0, 0]
+  expect world.readings_of_start() == [1, 0, 0]
 }
 
 test "a robot that's down neither asks, answers nor hears what was already on its way" {
-  var world = three_robots()
+  var world = robots_in_a_row()
   world.body("ada").extend_route([Leg { move: :look, times: 1 }])
-  world.wait(each(0, 2))
+  wait(edit world, each(0, 2))
   world.crash("bob")
   from_bob = world.radio.recording("bob", "ada")
-  world.wait(1)  // Its last announcement may still be answered.
+  wait(edit world, 1)  // Its last announcement may still be answered.
   to_bob = world.radio.recording("ada", "bob")
 
-  world.wait(10)
+  wait(edit world, 10)
   expect world.radio.recording("bob", "ada") == from_bob
   expect world.radio.recording("ada", "bob") == to_bob
-  expect world.sightings() == [1, 0, 1]
+  expect world.readings_of_start() == [1, 0, 1]
 }
 
 test "a correction spreads from a robot that lost the map in a crash, even if its author is down" {
-  var world = three_robots()
-  world.body("ada").extend_route([Leg { move: :look, times: 2 }])
-  world.wait(10)
+  var world = robots_in_a_row()
+  look(edit world, "ada", 2)
   world.cut("ada", "cy")
   world.cut("bob", "cy")
   _ = world.correct("ada", 1, starts[2])
-  world.wait(10)
-  expect world.sightings() == [0, 0, 2]
+  wait(edit world, 10)
+  expect world.readings_of_start() == [0, 0, 2]
 
   world.crash("ada")
   world.crash("bob")
   world.restart("bob")
   world.join("bob", "cy")
-  world.wait(10)
-  expect world.sightings() == [0, 0, 0]
+  wait(edit world, 10)
+  expect world.readings_of_start() == [0, 0, 0]
 
   // The corrected map is still welcome when its author comes back.
   world.restart("ada")
-  world.wait(10)
+  wait(edit world, 10)
   expect world.body("cy").robot.atlas.tallies().at(starts[2]) == Tally { free: 2 }
 }
 
 test "a robot that hears of a correction stops showing and relaying the old copy at once" {
-  var world = three_robots()
+  var world = robots_in_a_row()
   world.cut("ada", "cy")
   world.cut("bob", "cy")
-  world.body("ada").extend_route([Leg { move: :look, times: 2 }])
-  world.wait(10)
+  look(edit world, "ada", 2)
   world.cut("ada", "bob")
-  world.wait(10)
+  wait(edit world, 10)
   _ = world.correct("ada", 1, starts[2])
-  expect world.sightings() == [0, 2, 0]
+  expect world.readings_of_start() == [0, 2, 0]
 
   // The link lasts long enough for ada's announcement, but not for the corrected map.
   world.join("ada", "bob")
-  world.wait(1)
+  wait(edit world, 1)
   world.cut("ada", "bob")
   world.join("bob", "cy")
-  world.wait(10)
-  expect world.sightings() == [0, 0, 0]
+  wait(edit world, 10)
+  expect world.readings_of_start() == [0, 0, 0]
 
   world.join("ada", "bob")
-  world.wait(10)
+  wait(edit world, 10)
   expect world.body("cy").robot.atlas.tallies().at(starts[2]) == Tally { free: 2 }
 }
 
 test "a repeat gives retracted evidence to a robot that was down, until it hears of the correction" {
-  var world = three_robots()
-  world.body("ada").extend_route([Leg { move: :look, times: 2 }])
-  world.wait(10)
+  var world = robots_in_a_row()
+  look(edit world, "ada", 2)
   world.crash("bob")
   _ = world.correct("ada", 1, starts[2])
   world.restart("bob")
   _ = world.repeat("ada", "bob")
-  expect world.sightings() == [0, 2, 2]
+  expect world.readings_of_start() == [0, 2, 2]
 
-  world.wait(10)
+  wait(edit world, 10)
   world.crash("bob")
   world.restart("bob")
   _ = world.repeat("ada", "bob")
-  expect world.sightings() == [0, 0, 0]
+  expect world.readings_of_start() == [0, 0, 0]
 }
 
 test "an explorer goes back over the squares of a peer's map once it hears of the retraction" {
-  var world = three_robots()
+  var world = robots_in_a_row()
   is_retracted = each(false, true)
   world.add_robot("dee", starts[0])
-  world.body("ada").extend_route([Leg { move: :look, times: 5 }])
-  world.wait(10)
+  look(edit world, "ada", 5)
   if is_retracted { _ = world.correct("ada", 1, starts[2]) }
-  world.wait(2)
+  wait(edit world, 2)
 
   world.body("dee").add_stretch(1)
-  world.wait(1)
+  wait(edit world, 1)
   expect world.body("dee").position == if is_retracted { starts[0] } else { Square { x: 1, y: 0 } }
 }
 
@@ -341,14 +330,14 @@ fn Trial.check_team(self) {
 
 fn Trial.step(edit self, event: Event) {
   @undergo(event) catch :crashed(_) {}
-  @world.wait(1)
+  wait(edit @world, 1)
   for who in 0..3 { @check_robot(who) }
   @check_team()
 }
 
 fn check_against_ledger(events: [Event], seed: Int, noise: Percent) {
   var trial = Trial {
-    world: three_robots(seed),
+    world: robots_in_a_row(seed),
     ledgers: [Ledger(0, seed), Ledger(1, seed), Ledger(2, seed)],
   }
 
@@ -364,14 +353,14 @@ fn check_against_ledger(events: [Event], seed: Int, noise: Percent) {
     if not trial.is_running(who) { trial.step(:switch_power(who)) }
   }
 
-  trial.world.wait(60)
+  wait(edit trial.world, 60)
   expect trial.tallies(1) == trial.tallies(2)
 
   // The radio stays bad, and ada and cy may only be able to talk through bob.
   trial.step(:join(0))
   trial.step(:switch_power(0))
   for who in 0..=2 { trial.step(:locate(who)) }
-  trial.world.wait(60)
+  wait(edit trial.world, 60)
   really_seen = trial.ledgers.flat_map(ledger => ledger.pages.flat_map(page => copy page.seen))
   for who in 0..3 { expect trial.tallies(who) == tallies_of(really_seen) }
 }
