@@ -5,20 +5,50 @@ import ./evidence { Majority, Reading }
 import ./grid { Move, Square }
 import ./helpers { names }
 
-const club: [u8] = embed "../examples/club.txt"
-
-fn output_of(source: [u8], seed: Int = 1) -> List<Text> {
+// The lines that a script prints, with a newline between each two. A drawing or a table ends with a
+// blank line, so a script that ends with one of those ends with a newline.
+pub fn printed(source: [u8], seed: Int = 1) -> Text {
   var lines = List<Text>()
   play(source, seed, line => lines.push(line), () => {})
+  lines.join("\n")
+}
+
+// A script that's been played and can go on, for the tests that step in between its commands.
+pub type Playback { session: Session }
+
+pub fn Playback.new(source: Str, seed: Int = 1) -> Playback {
+  parsed = script.parse(source)
+  var playback = Playback { session: Session { world: World(parsed.maze, seed) } }
+  _ = playback.perform(parsed.steps)
+  playback
+}
+
+// Plays more commands, and returns the lines that they print.
+pub fn Playback.output(edit self, commands: Str) -> List<Text> {
+  @perform(script.parse(".\n{commands}").steps)  // No script can be read without a maze.
+}
+
+pub fn Playback.world(self) -> read World { @session.world }
+
+fn Playback.perform(edit self, steps: [script.Step]) -> List<Text> {
+  var lines = List<Text>()
+  for step in steps {
+    @session.perform(step.command, line => lines.push(line), () => {})
+  }
+
   lines
 }
+
+const club: [u8] = embed "../examples/club.txt"
 
 test "the example ends with the same drawing as it would with a perfect radio" {
   seed = each(1..=20)
   perfect =
     club.replace("robot ada", "set loss 0\nset duplicates 0\nset delay 0\nset range 99\nrobot ada")
-  expect output_of(club, seed) != output_of(perfect, seed)
-  expect output_of(club, seed).last_items(13) == output_of(perfect, seed).last_items(13)
+  (patchy_output, perfect_output) = (printed(club, seed), printed(perfect, seed))
+  expect patchy_output != perfect_output
+  expect patchy_output.split('\n').list().last_items(13)
+    == perfect_output.split('\n').list().last_items(13)
 }
 
 test "each setting changes what a peer makes of three sightings" {
@@ -36,20 +66,20 @@ test "each setting changes what a peer makes of three sightings" {
     ("set noise 100\nroute ada L\nrun\nset noise 0\nset majority 76", "bob 1 3 -2 uncertain"),
   )
 
-  lines = output_of("...\nrobot ada 0 0\nrobot bob 2 0\n{setting}\nroute ada L3\nrun 9\nscore 0 0")
-  expect lines[lines.size - 2].words().list().join(" ") == expected
+  output = printed("...\nrobot ada 0 0\nrobot bob 2 0\n{setting}\nroute ada L3\nrun 9\nscore 0 0")
+  expect output.lines().last() is some(row) and row.words().list().join(" ") == expected
 }
 
 test "a crashed robot's route waits for its restart" {
-  lines =
-    output_of("...\nrobot ada 0 0\nroute ada E2\ncrash ada\nrun\nrestart ada\nrun\ncarry ada 0 0")
-  expect lines[1..]
+  output =
+    printed("...\nrobot ada 0 0\nroute ada E2\ncrash ada\nrun\nrestart ada\nrun\ncarry ada 0 0")
+  expect output.lines()[1..]
     == ["tick 0: ada restarts", "tick 2: ada is carried to (0, 0), and thinks it's at (2, 0)"]
 }
 
 test "a crashed robot can't correct a map, hear a repeat or crash again" {
   command = each("locate ada", "correct ada 1 0 0", "repeat bob ada", "crash ada")
-  expect output_of(".\nrobot ada 0 0\nrobot bob 0 0\ncrash ada\n{command}") fails Mistake {
+  expect printed(".\nrobot ada 0 0\nrobot bob 0 0\ncrash ada\n{command}") fails Mistake {
     line_number: 5,
     message: "ada has crashed, and hasn't been restarted",
   }
@@ -61,12 +91,12 @@ test "a damaged script is played or refused, and never panics or hangs" (positio
   if byte is some(new_byte) { source[index] = new_byte } else { source.truncate(index) }
   _ = tasks.isolated(
     limits: tasks.Limits { cpu: :total(5s), memory: 1 << 28 },
-    () => output_of(source).size catch e { e.line_number },
+    () => printed(source).size catch e { e.line_number },
   )
 }
 
 test "locate and correct say what they moved" {
-  expect output_of("..\nrobot ada 0 0\nlocate ada\ncorrect ada 1 1 0\nlocate ada") == [
+  expect printed("..\nrobot ada 0 0\nlocate ada\ncorrect ada 1 1 0\nlocate ada").lines() == [
     "tick 0: ada finds all its maps in place",
     "tick 0: ada moves its map 1 from (0, 0) to (1, 0)",
     "tick 0: ada moves its map 1 from (1, 0) to (0, 0)",
@@ -88,7 +118,7 @@ test "correct says that a robot stays lost, when a restart has begun a later map
     score 3 0
     """
 
-  expect output_of(source).join("\n") == """
+  expect printed(source) == """
     tick 0: ada is carried to (5, 0), and thinks it's at (1, 0)
     tick 1: ada crashes, and loses its peers' maps
     tick 1: ada restarts
@@ -116,7 +146,7 @@ test "correct says so after a full map too, but not of the latest one" {
     score 7 0
     """
 
-  expect output_of(source).join("\n") == """
+  expect printed(source) == """
     tick 0: ada is carried to (5, 0), and thinks it's at (1, 0)
     tick 9: ada moves its map 2 from (1, 0) to (5, 0)
     tick 9: ada still thinks it's at (2, 0), since its latest map is 3
@@ -146,7 +176,7 @@ test "locate never says so, even if it only moves an earlier map" {
     maps ada
     """
 
-  expect output_of(source).join("\n") == """
+  expect printed(source) == """
     tick 0: ada is carried to (5, 0), and thinks it's at (1, 0)
     tick 1: ada crashes, and loses its peers' maps
     tick 1: ada restarts
@@ -167,9 +197,9 @@ type Episodes = List<(Episode, Column)> where it.size <= 12
 
 // Each map is corrected in turn after every episode, and the robot's own list says which is latest.
 test "a correction either takes the robot along, or says where it's left" (episodes: Episodes) {
-  var session = session_after("....\nrobot bob 3 0\nrobot ada 0 0\nroute bob L99\nrun")
+  var playback = Playback("....\nrobot bob 3 0\nrobot ada 0 0\nroute bob L99\nrun")
   for (episode, x) in episodes {
-    lines = session.output(match episode {
+    lines = playback.output(match episode {
       :drive(move, times) => "route ada {move.letter}{times}\nrun"
       :fill_map => "route ada L8\nrun"
       :carry(to) => "carry ada {to} 0"
@@ -179,16 +209,16 @@ test "a correction either takes the robot along, or says where it's left" (episo
 
     expect not lines.any(line => line.contains("still thinks"))
 
-    latest = session.output("maps ada").count(line => line.starts_with("  ada "))
+    latest = playback.output("maps ada").count(line => line.starts_with("  ada "))
     for number in 1..=latest {
-      ada = copy session.world.bodies["ada"].robot
+      ada = copy playback.world().bodies["ada"].robot
       (from, believed) = (ada.atlas.maps[ada.own_id(number)].position, ada.believed_position())
-      start = "tick {session.world.radio.now}: ada"
+      start = "tick {playback.world().radio.now}: ada"
       moved = "{start} moves its map {number} from {from} to ({x}, 0)"
       left = "{start} still thinks it's at {believed}, since its latest map is {latest}"
 
-      printed = session.output("correct ada {number} {x} 0")
-      shift = session.world.bodies["ada"].robot.believed_position().x - believed.x
+      printed = playback.output("correct ada {number} {x} 0")
+      shift = playback.world().bodies["ada"].robot.believed_position().x - believed.x
       if number == latest {
         expect printed == [moved] and shift == x - from.x
       } else {
@@ -222,25 +252,6 @@ fn wandering_script(seed: Int) -> Text {
   }
 
   source + ["", "crash bob\n"][rng.below(2)]
-}
-
-fn Session.output(edit self, source: Str) -> List<Text> {
-  var lines = List<Text>()
-  for step in script.parse(".\n{source}").steps {
-    @perform(step.command, line => lines.push(line), () => {})
-  }
-
-  lines
-}
-
-fn session_after(source: Str) -> Session {
-  parsed = script.parse(source)
-  var session = Session { world: World(parsed.maze, 1) }
-  for step in parsed.steps {
-    session.perform(step.command, _ => {}, () => {})
-  }
-
-  session
 }
 
 fn readings_by_square(body: Body) -> Map<Square, List<Reading>> {
@@ -296,14 +307,14 @@ fn read_panel(page: [Text], title: Str) -> Map<Square, Text> {
 type Evidence = Int where 1 <= it <= 6
 
 fn check_output(seed: Int, evidence: Evidence, majority: Majority) {
-  var session =
-    session_after(wandering_script(seed) + "set evidence {evidence}\nset majority {majority}")
-  page = session.output("draw")
+  var playback =
+    Playback(wandering_script(seed) + "set evidence {evidence}\nset majority {majority}")
+  page = playback.output("draw")
   for who, name in names {
-    readings = readings_by_square(session.world.bodies[name])
+    readings = readings_by_square(playback.world().bodies[name])
     shown = read_panel(page, name)
     expect readings.all((square, _) => shown.has(square))
-    expect session.world.maze.free.all(square => shown.has(square))
+    expect playback.world().maze.free.all(square => shown.has(square))
     for square, verdict in shown {
       expect verdict == verdict_on(readings.get(square) else [], evidence, majority)
     }
@@ -314,7 +325,7 @@ fn check_output(seed: Int, evidence: Evidence, majority: Majority) {
         + shown.keys().first_items(1) {
       seen = readings.get(square) else []
       (blocked, free) = (seen.count(it => it is :blocked), seen.count(it => it is :free))
-      table_lines = session.output("score {square.x} {square.y}")
+      table_lines = playback.output("score {square.x} {square.y}")
       expect table_lines[1].words().list().join(" ") == "robot blocked free score verdict"
       expect table_lines[2 + who].words().list().join(" ")
         == "{name} {blocked} {free} {blocked - free} {verdict_on(seen, evidence, majority)}"
@@ -340,32 +351,34 @@ test "the team shows what a lone running robot does" (
   evidence: Evidence,
   majority: Majority,
 ) {
-  var session =
-    session_after(wandering_script(seed) + "set evidence {evidence}\nset majority {majority}")
+  var playback =
+    Playback(wandering_script(seed) + "set evidence {evidence}\nset majority {majority}")
   who = each(0, 2)
   for other, name in names {
-    if other != who and session.world.bodies[name].is_running { session.world.crash(name) }
+    if other != who and playback.world().bodies[name].is_running {
+      _ = playback.output("crash {name}")
+    }
   }
 
-  shown = read_panel(session.output("draw"), names[who])
-  page = session.output("team draw").map(line => line.replace("the team", "team"))
+  shown = read_panel(playback.output("draw"), names[who])
+  page = playback.output("team draw").map(line => line.replace("the team", "team"))
   expect read_panel(page, "team") == shown
 
-  for square in readings_by_square(session.world.bodies[names[who]]).keys().last_items(5) {
-    own_row = session.output("score {square.x} {square.y}")[2 + who]
-    team_row = session.output("team score {square.x} {square.y}")[2]
+  for square in readings_by_square(playback.world().bodies[names[who]]).keys().last_items(5) {
+    own_row = playback.output("score {square.x} {square.y}")[2 + who]
+    team_row = playback.output("team score {square.x} {square.y}")[2]
     expect team_row.words().list()[1..] == own_row.words().list()[1..]
   }
 }
 
 test "asking the team after every command changes nothing else that's printed" (seed: Int) {
   source = wandering_script(seed) + "set delay 3\nexplore ada 9\nrun\nrepeat ada cy\ndraw\nmaps cy"
-  parsed = script.parse(source)
-  var session = Session { world: World(parsed.maze, seed) }, lines = List<Text>()
-  for step in parsed.steps {
-    session.perform(step.command, line => lines.push(line), () => {})
-    _ = session.output("team draw\nteam score 0 0")
+  var playback = Playback(source.lines().filter(line => line.starts_with(".")).join("\n"), seed)
+  var lines = List<Text>()
+  for command in source.lines().filter(line => not line.starts_with(".")) {
+    lines.append(playback.output(command))
+    _ = playback.output("team draw\nteam score 0 0")
   }
 
-  expect lines == output_of(source, seed)
+  expect lines.join("\n") == printed(source, seed)
 }

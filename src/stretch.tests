@@ -1,13 +1,7 @@
 // Whole scripts that explore, and all that they print.
-import ./session
+import ./session { printed }
 
 const example: [u8] = embed "../examples/explore.txt"
-
-fn printed(source: [u8]) -> Text {
-  var lines = List<Text>()
-  session.play(source, 1, line => lines.push(line), () => {})
-  lines.join("\n")
-}
 
 test "stretches take their turns, count their own moves, and go by the latest settings" {
   source = """

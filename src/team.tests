@@ -1,6 +1,6 @@
 import ./grid { Square }
 import ./helpers { look, wait, world_of }
-import ./session
+import ./session { printed }
 
 const start = Square { x: 0, y: 0 }
 const far_end = Square { x: 4, y: 0 }
@@ -72,14 +72,6 @@ test "a copy is left out if a running robot knows it's retracted, even one that 
 
 const two_rooms = "########\n#...#..#\n########\n"
 
-// What a script prints, up to the blank line that ends its last drawing or table.
-fn printed(source: Str) -> Text {
-  var output = ""
-  session.play(source, 1, line => output.add("{line}\n"), () => {})
-  expect output.ends_with("\n\n")
-  output[..output.size - 2]
-}
-
 test "with no robot running, or none added yet, the team has no evidence" {
   (before, events) = each(
     ("run 2", ""),
@@ -93,14 +85,15 @@ test "with no robot running, or none added yet, the team has no evidence" {
     tick 2: square (1, 1)
       robot  blocked  free  score  verdict
       team         0     0      0  uncertain
+
     """
 }
 
 test "two robots that each saw a square once settle it together, if the settings allow" {
   (evidence, verdict) = each((2, "free"), (3, "uncertain"))
   looks = "set loss 100\nrobot ada 1 1\nrobot bob 3 1\nroute ada L\nroute bob L\nrun"
-  expect printed("{two_rooms}{looks}\nset evidence {evidence}\nteam score 2 1").lines().last()
-    == "  team         0     2     -2  {verdict}"
+  expect printed("{two_rooms}{looks}\nset evidence {evidence}\nteam score 2 1")
+    .ends_with("\n  team         0     2     -2  {verdict}\n")
 }
 
 test "the team's drawing joins what robots out of range have seen, and teaches them nothing" {
@@ -134,6 +127,7 @@ test "the team's drawing joins what robots out of range have seen, and teaches t
     0 ████████████████   ████████░░░░░░░░   ░░░░░░░░░░██████
     1 ██· ·a· ██· ·b██   ██· ·a· ░░░░░░░░   ░░░░░░░░░░· ·b██
     2 ████████████████   ████████░░░░░░░░   ░░░░░░░░░░██████
+
     """
 }
 
@@ -177,6 +171,7 @@ test "the team draws a square that no robot could decide alone" {
     tick 1: square (-4, 20)
       robot  blocked  free  score  verdict
       team         0     0      0  uncertain
+
     """
 }
 
@@ -219,6 +214,7 @@ test "readings that disagree are judged by the current majority" {
     0 ████████████████   ██████░░░░░░░░░░
     1 ██·+· · ██· · ██   ██·+· ░░░░░░░░░░
     2 ████████████████   ██████░░░░░░░░░░
+
     """
 }
 
@@ -255,6 +251,7 @@ test "a crashed robot isn't asked or marked until it restarts" {
     tick 2: square (7, 1)
       robot  blocked  free  score  verdict
       team         2     0      2  blocked
+
     """
 }
 
@@ -296,6 +293,7 @@ test "the team knows what a crashed robot told it, until no robot is running" {
     tick 8: square (7, 1)
       robot  blocked  free  score  verdict
       team         0     0      0  uncertain
+
     """
 }
 
@@ -329,5 +327,6 @@ test "the drawing follows a correction, and a robot may be called team" {
     0 ████████████████   ░░░░██████████░░
     1 ██· · ·a██·t· ██   ░░░░· ·a██·t· ░░
     2 ████████████████   ░░░░██████████░░
+
     """
 }
