@@ -1,4 +1,5 @@
-// Helpers for the tests that build robots and worlds by hand.
+// Helpers for the tests that build robots and worlds by hand. Those for playing a script are in
+// session.tests, since they need its private names.
 import ./atlas { Atlas }
 import ./body { Leg }
 import ./evidence { Thresholds }

@@ -1,6 +1,9 @@
+// How the running robots' maps are pooled, and then whole scripts that ask the team.
+import ./evidence { Majority }
 import ./grid { Square }
-import ./helpers { look, wait, world_of }
-import ./session { printed }
+import ./helpers { look, names, wait, world_of }
+import ./read_back { Evidence, read_panel, readings_by_square, wandering_script }
+import ./session { Playback, printed }
 
 const start = Square { x: 0, y: 0 }
 const far_end = Square { x: 4, y: 0 }
@@ -329,4 +332,41 @@ test "the drawing follows a correction, and a robot may be called team" {
     2 ████████████████   ░░░░██████████░░
 
     """
+}
+
+test "the team shows what a lone running robot does" (
+  seed: Int,
+  evidence: Evidence,
+  majority: Majority,
+) {
+  var playback =
+    Playback(wandering_script(seed) + "set evidence {evidence}\nset majority {majority}")
+  who = each(0, 2)
+  for other, name in names {
+    if other != who and playback.world().bodies[name].is_running {
+      _ = playback.output("crash {name}")
+    }
+  }
+
+  shown = read_panel(playback.output("draw"), names[who])
+  page = playback.output("team draw").map(line => line.replace("the team", "team"))
+  expect read_panel(page, "team") == shown
+
+  for square in readings_by_square(playback.world().bodies[names[who]]).keys().last_items(5) {
+    own_row = playback.output("score {square.x} {square.y}")[2 + who]
+    team_row = playback.output("team score {square.x} {square.y}")[2]
+    expect team_row.words().list()[1..] == own_row.words().list()[1..]
+  }
+}
+
+test "asking the team after every command changes nothing else that's printed" (seed: Int) {
+  source = wandering_script(seed) + "set delay 3\nexplore ada 9\nrun\nrepeat ada cy\ndraw\nmaps cy"
+  var playback = Playback(source.lines().filter(line => line.starts_with(".")).join("\n"), seed)
+  var lines = List<Text>()
+  for command in source.lines().filter(line => not line.starts_with(".")) {
+    lines.append(playback.output(command))
+    _ = playback.output("team draw\nteam score 0 0")
+  }
+
+  expect lines.join("\n") == printed(source, seed)
 }
