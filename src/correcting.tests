@@ -38,7 +38,7 @@ test "correct says that a robot stays lost, when a restart has begun a later map
     """
 }
 
-test "correct says so after a full map too, but not of the latest one" {
+test "correct says where a robot is left when it moves an earlier full map, but not the latest" {
   source = """
     #...#..#
     robot ada 1 0
@@ -69,7 +69,7 @@ test "correct says so after a full map too, but not of the latest one" {
     """
 }
 
-test "locate never says so, even if it only moves an earlier map" {
+test "locate never says where a robot still thinks it is, even if it only moves an earlier map" {
   source = """
     #...#..#
     robot ada 1 0

@@ -363,7 +363,7 @@ test "a new setting changes the very next choice, but doesn't reopen a stretch" 
     == "tick 6: ada finds nothing more to explore, after 5 moves"
 }
 
-test "the example's team finishes, and leaves no square uncertain" {
+test "the exploring example's team finishes, and leaves no square uncertain" {
   output = printed(example)
   expect output.count("finds nothing more to explore") == 3
   expect output.cut_last(')').1 is some(last_drawing) and not last_drawing.contains("░")

@@ -116,8 +116,10 @@ fn check_against_model(seed: Int) {
   }
 }
 
-test "the move is the model's" (seed: Int) { check_against_model(seed) }
+test "an explorer picks the same move as the slow model, in generated rooms" (seed: Int) {
+  check_against_model(seed)
+}
 
-test "it is in 500 fixed rooms too" {
+test "an explorer picks the same move as the slow model, in 500 fixed rooms" {
   for seed in 0..500 { check_against_model(seed) }
 }

@@ -117,7 +117,7 @@ test "draw and score show all of the evidence, and are uncertain where it's thin
   check_output(seed, evidence, majority)
 }
 
-test "they do with the loosest, the usual and the strictest settings" {
+test "draw and score show all of the evidence with the loosest, usual and strictest settings" {
   (evidence, majority) = each((1, 51), (2, 70), (6, 100))
   check_output(each(0..10), evidence, majority)
 }

@@ -191,7 +191,7 @@ test "every robot's tallies match the model's after every step" (steps: List<Ste
   check_against_model(steps)
 }
 
-test "they match in long runs that are mostly deliveries" {
+test "every robot's tallies match the model's in long runs that are mostly deliveries" {
   var rng = random.new(each(0..10))
   check_against_model(List.filled_by(300, _ => {
     (who, small) = (rng.below(3), rng.below(4))

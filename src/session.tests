@@ -39,7 +39,7 @@ fn Playback.perform(edit self, steps: [script.Step]) -> List<Text> {
 
 const club: [u8] = embed "../examples/club.txt"
 
-test "the example ends with the same drawing as it would with a perfect radio" {
+test "the club example ends with the same drawing as it would with a perfect radio" {
   seed = each(1..=20)
   perfect =
     club.replace("robot ada", "set loss 0\nset duplicates 0\nset delay 0\nset range 99\nrobot ada")
@@ -49,7 +49,7 @@ test "the example ends with the same drawing as it would with a perfect radio" {
     == perfect_output.split('\n').list().last_items(13)
 }
 
-test "each setting changes what a peer makes of three sightings" {
+test "each setting changes what a peer makes of three scans" {
   (setting, expected) = each(
     ("", "bob 0 3 -3 free"),
     ("set noise 100", "bob 3 0 3 blocked"),

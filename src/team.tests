@@ -300,7 +300,7 @@ test "the team knows what a crashed robot told it, until no robot is running" {
     """
 }
 
-test "the drawing follows a correction, and a robot may be called team" {
+test "the team's drawing follows a correction, and a robot may be called team" {
   commands = """
     set loss 100
     robot ada 6 1

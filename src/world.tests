@@ -373,7 +373,7 @@ test "every square's tally is right after every tick, and ends up as all that wa
   check_against_ledger(events, seed, noise)
 }
 
-test "that holds in long runs too, with many full maps" {
+test "every square's tally is right after every tick of long runs with many full maps" {
   seed = each(0..20)
   var rng = random.new(seed)
   events = List.filled_by(270, _ => {
