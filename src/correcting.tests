@@ -98,6 +98,151 @@ test "locate never says where a robot still thinks it is, even if it only moves 
     """
 }
 
+test "a robot that's carried while it's down begins one new map, which locate puts right" {
+  source = """
+    #..#..#
+    robot ada 1 0
+    route ada E+3 W0 N
+    run
+    locate ada
+    crash ada
+    carry ada 4 0
+    restart ada
+    route ada L2
+    run
+    maps ada
+    locate ada
+    draw
+    """
+
+  expect printed(source) == """
+    tick 4: ada finds all its maps in place
+    tick 4: ada crashes, and loses its peers' maps
+    tick 4: ada is carried to (4, 0), and thinks it's at (2, 0)
+    tick 4: ada restarts
+    tick 6: ada holds
+      author  map  observations  corrections  position
+      ada       1            36            0  (1, 0)
+      ada       2            18            0  (2, 0)
+
+    tick 6: ada moves its map 2 from (2, 0) to (4, 0)
+    tick 6: the maps   (· free   █ blocked   ░ uncertain)
+       the real maze    ada
+       0         5      0         5
+    -1 ██████████████   ░░██████████░░
+     0 ██· · ██·a· ██   ░░· · ██·a· ░░
+     1 ██████████████   ░░██████████░░
+
+    """
+}
+
+test "a repeat gives retracted evidence to a restarted robot, but not once it knows better" {
+  source = """
+    #...#..#
+    robot ada 1 0
+    robot bob 1 0
+    carry ada 5 0
+    route ada E L
+    run 10
+    crash bob
+    locate ada
+    restart bob
+    repeat ada bob
+    score 3 0
+    run 3
+    crash bob
+    restart bob
+    repeat ada bob
+    score 3 0
+    score 7 0
+    """
+
+  expect printed(source) == """
+    tick 0: ada is carried to (5, 0), and thinks it's at (1, 0)
+    tick 10: bob crashes, and loses its peers' maps
+    tick 10: ada moves its map 2 from (1, 0) to (5, 0)
+    tick 10: bob restarts
+    tick 10: ada repeats 4 messages to bob, 2 of them news
+    tick 10: square (3, 0)
+      robot  blocked  free  score  verdict
+      ada          0     0      0  uncertain
+      bob          2     0      2  blocked
+
+    tick 13: bob crashes, and loses its peers' maps
+    tick 13: bob restarts
+    tick 13: ada repeats 6 messages to bob, 2 of them news
+    tick 13: square (3, 0)
+      robot  blocked  free  score  verdict
+      ada          0     0      0  uncertain
+      bob          0     0      0  uncertain
+
+    tick 13: square (7, 0)
+      robot  blocked  free  score  verdict
+      ada          2     0      2  blocked
+      bob          2     0      2  blocked
+
+    """
+}
+
+test "a retraction outlives its map in a crash, and reaches a robot that was cut off" {
+  source = """
+    ....
+    robot ada 0 0
+    robot bob 0 0
+    robot cy 0 0
+    route ada L3
+    run 9
+    cut cy ada
+    cut cy bob
+    correct ada 1 2 0
+    run 5
+    crash ada
+    crash bob
+    restart bob
+    score 0 0
+    team score 0 0
+    join bob cy
+    run 3
+    score 0 0
+    restart ada
+    run 6
+    score 3 0
+    """
+
+  expect printed(source) == """
+    tick 9: the link between cy and ada is cut
+    tick 9: the link between cy and bob is cut
+    tick 9: ada moves its map 1 from (0, 0) to (2, 0)
+    tick 14: ada crashes, and loses its peers' maps
+    tick 14: bob crashes, and loses its peers' maps
+    tick 14: bob restarts
+    tick 14: square (0, 0)
+      robot  blocked  free  score  verdict
+      ada          0     0      0  uncertain
+      bob          0     0      0  uncertain
+      cy           0     3     -3  free
+
+    tick 14: square (0, 0)
+      robot  blocked  free  score  verdict
+      team         0     0      0  uncertain
+
+    tick 14: the link between bob and cy is joined
+    tick 17: square (0, 0)
+      robot  blocked  free  score  verdict
+      ada          0     0      0  uncertain
+      bob          0     0      0  uncertain
+      cy           0     0      0  uncertain
+
+    tick 17: ada restarts
+    tick 23: square (3, 0)
+      robot  blocked  free  score  verdict
+      ada          0     3     -3  free
+      bob          0     3     -3  free
+      cy           0     3     -3  free
+
+    """
+}
+
 type Column = Int where 0 <= it <= 3
 type Episode = drive(Move, times: Column) | fill_map | carry(Column) | reboot | locate
 type Episodes = List<(Episode, Column)> where it.size <= 12

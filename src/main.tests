@@ -1,5 +1,5 @@
 // These tests run the real main on a simulated machine.
-import server/scenarios { CommandResult, run_command }
+import server/scenarios { CommandResult, run_command, write_file }
 
 const two_robots = "...#\nrobot ada 0 0\nrobot bob 2 0\n"
 
@@ -12,8 +12,11 @@ test "a script comes from a file or from standard input" with scenarios {
     crashed = CommandResult { stdout: "tick 0: bob crashes, and loses its peers' maps\n" }
     expect run_command("crash.txt") == crashed
     expect run_command("", input: "{two_robots}crash bob") == crashed
-    expect run_command("x")
-      == CommandResult { exit_code: 2, stderr: "robomap: \"x\": no such file or folder\n" }
+    expect run_command("missing.txt") == CommandResult {
+      exit_code: 2,
+      stderr: "robomap: \"missing.txt\": no such file or folder\n",
+    }
+
     expect run_command("--seed x").exit_code == 2
   })
 }
@@ -23,6 +26,46 @@ test "the seed decides a run" with scenarios {
   with_tool(() => {
     expect run_command("", input: input) == run_command("--seed 1", input: input)
     expect run_command("", input: input) != run_command("--seed 2", input: input)
+  })
+}
+
+test "a file with a byte-order mark and CR LF plays, and a bad radio only delays" with scenarios {
+  source = """
+    // A bad radio only delays the news.
+    #####
+    #...#
+    #####
+
+    set loss 40 // percent
+    set duplicates 50
+    set delay 5
+    robot ada 1 1
+    robot bob 3 1
+    route ada L E L
+    route bob L2
+    run 200
+    score 2 1
+    draw healed
+    """
+
+  stdout = """
+    tick 200: square (2, 1)
+      robot  blocked  free  score  verdict
+      ada          0     5     -5  free
+      bob          0     5     -5  free
+
+    tick 200: healed   (· free   █ blocked   ░ uncertain)
+      the real maze   ada          bob
+      0               0            0
+    0 ██████████      ░░████████   ░░████████
+    1 ██· ·a·b██      ░░· ·a· ██   ░░· · ·b██
+    2 ██████████      ░░████████   ░░████████
+
+    """
+
+  with_tool(() => {
+    write_file("club.txt", "\u{FEFF}{source}\n".replace("\n", "\r\n"))
+    expect run_command("--seed 7 club.txt") == CommandResult { stdout: "{stdout}\n" }
   })
 }
 
@@ -46,6 +89,17 @@ test "a command that can't be done stops the run, and names its line" with scena
   with_tool(() => {
     expect run_command("", input: "{two_robots}{command}\ndraw")
       == CommandResult { exit_code: 1, stderr: "robomap: line 4: {message}\n" }
+  })
+}
+
+test "a command that can't be done keeps what the earlier ones printed" with scenarios {
+  with_tool(() => {
+    expect run_command("", input: "..\nrobot ada 0 0\ncrash ada\nlocate ada\ndraw\n")
+      == CommandResult {
+        exit_code: 1,
+        stdout: "tick 0: ada crashes, and loses its peers' maps\n",
+        stderr: "robomap: line 4: ada has crashed, and hasn't been restarted\n",
+      }
   })
 }
 

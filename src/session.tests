@@ -83,6 +83,63 @@ test "a crashed robot can't correct a map, hear a repeat or crash again" {
   }
 }
 
+test "neither duplicates, relays nor repeats make an observation count twice" {
+  source = """
+    .....
+    set range 2
+    set duplicates 100
+    robot ada 0 0
+    robot bob 2 0
+    robot cy 4 0
+    route ada L3
+    run 12
+    score 0 0
+    repeat bob cy
+    repeat cy bob
+    repeat bob ada
+    score 0 0
+    """
+
+  expect printed(source) == """
+    tick 12: square (0, 0)
+      robot  blocked  free  score  verdict
+      ada          0     3     -3  free
+      bob          0     3     -3  free
+      cy           0     3     -3  free
+
+    tick 12: bob repeats 10 messages to cy, 0 of them news
+    tick 12: cy repeats 4 messages to bob, 0 of them news
+    tick 12: bob repeats 8 messages to ada, 0 of them news
+    tick 12: square (0, 0)
+      robot  blocked  free  score  verdict
+      ada          0     3     -3  free
+      bob          0     3     -3  free
+      cy           0     3     -3  free
+
+    """
+}
+
+test "a large count of repeated messages has commas, and a score's counts don't" {
+  source = """
+    ..
+    robot ada 0 0
+    robot bob 0 0
+    route ada L1200
+    run
+    repeat ada bob
+    score 1 0
+    """
+
+  expect printed(source) == """
+    tick 1200: ada repeats 1,348 messages to bob, 1 of them news
+    tick 1200: square (1, 0)
+      robot  blocked  free  score  verdict
+      ada          0  1200  -1200  free
+      bob          0  1200  -1200  free
+
+    """
+}
+
 test "a damaged script is played or refused, and never panics or hangs" (position: u16, byte: u8?) {
   var source = copy club
   index = Int(position) % source.size
