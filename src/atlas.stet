@@ -2,16 +2,17 @@
 //
 // Scores are added up from the maps when they're wanted. An explorer wants them on every tick, so
 // its atlas keeps a running total too.
-import ./evidence { Reading, Tally }
+import ./evidence { Reading }
 import ./grid { Square }
-import ./local_map { LocalMap, MapId, Version, votes_from }
+import ./local_map { LocalMap, MapId, Version }
 import ./running_total { RunningTotal }
+import ./tallies { Tallies }
 
 pub type Atlas {
   pub readonly maps: Map<MapId, Frozen<LocalMap>> = Map(),
   // The latest correction heard for each map that has had any. This outlasts a crash even if the
   // map doesn't, or a late message could put retracted evidence back.
-  corrections_heard: Map<MapId, Size> = Map(),
+  pub readonly corrections_heard: Map<MapId, Size> = Map(),
   total: RunningTotal? = none,
 }
   // No local map is held twice, since each is filed under its own id.
@@ -147,93 +148,6 @@ pub fn Atlas.keep_only(edit self, author: Str) {
 
 pub fn Atlas.version_of(self, id: MapId) -> Version? {
   @maps.get(id).map(map => map.value.version())
-}
-
-pub data Summary {
-  // Which version of each map an atlas holds.
-  versions: Map<MapId, Version>,
-  // The latest correction of each corrected map, whether it's held or not. Peers drop their earlier
-  // copies on hearing this, since the corrected one may never reach them.
-  retractions: Map<MapId, Size>,
-}
-
-pub spec fn Summary.describes(self, atlas: Atlas) -> Bool {
-  every id: MapId {
-    (@retractions.get(id) else 0) == atlas.latest_correction(id)
-      and if atlas.maps.get(id) is some(map) {
-        @versions.get(id) is some(version)
-          and version.corrections == map.corrections
-          and version.observations == map.observations.size
-      } else {
-        not @versions.has(id)
-      }
-  }
-}
-
-pub fn Atlas.summary(self) -> Summary {
-  claim every id: MapId { result.versions.get(id) == @version_of(id) }
-  claim result.describes(self)
-
-  var versions = Map<MapId, Version>()
-  for id, map in @maps { versions[id] = map.value.version() }
-
-  Summary { versions, retractions: @corrections_heard }
-}
-
-pub fn Summary.lacks(self, map: LocalMap) -> Bool {
-  claim result
-    == not (@versions.get(map.id) is some(held)
-      and (held.corrections > map.corrections
-        or (held.corrections == map.corrections and held.observations >= map.observations.size)))
-
-  version = @versions.get(map.id) else return true
-  version < map.version()
-}
-
-// The evidence for each square that has any.
-pub data Tallies { by_square: Map<Square, Tally> = Map() }
-
-pub fn Tallies.at(self, square: Square) -> Tally { @by_square.get(square) else Tally {} }
-
-pub spec fn Tallies.votes(self, square: Square, reading: Reading) -> Int {
-  if reading is :blocked { @at(square).blocked } else { @at(square).free }
-}
-
-pub fn Tallies.add(edit self, map: LocalMap) {
-  claim every square: Square {
-    @at(square).blocked == (old self).at(square).blocked + map.votes(square, :blocked)
-      and @at(square).free == (old self).at(square).free + map.votes(square, :free)
-  }
-
-  for done, seen in map.observations {
-    invariant every square: Square {
-      before = (old self).at(square)
-      added = map.observations[..done]
-      @at(square).blocked == before.blocked + votes_from(added, map.position, square, :blocked)
-        and @at(square).free == before.free + votes_from(added, map.position, square, :free)
-    }
-
-    @by_square.get_or_insert(map.position.plus(seen.offset), Tally {}).add(seen.reading)
-  }
-}
-
-// Takes back a map that was added. A square that's left with no evidence keeps an empty tally.
-pub fn Tallies.subtract(edit self, map: LocalMap) {
-  claim every square: Square {
-    @at(square).blocked == (old self).at(square).blocked - map.votes(square, :blocked)
-      and @at(square).free == (old self).at(square).free - map.votes(square, :free)
-  }
-
-  for done, seen in map.observations {
-    invariant every square: Square {
-      before = (old self).at(square)
-      taken = map.observations[..done]
-      @at(square).blocked == before.blocked - votes_from(taken, map.position, square, :blocked)
-        and @at(square).free == before.free - votes_from(taken, map.position, square, :free)
-    }
-
-    @by_square[map.position.plus(seen.offset)].subtract(seen.reading)
-  }
 }
 
 pub fn Atlas.tallies(self) -> Tallies {

@@ -1,3 +1,4 @@
+import ./evidence { Tally }
 import ./helpers { column, wall_ahead, walls }
 
 // A map at column 0 that has seen a wall in column 1.

@@ -1,10 +1,10 @@
 // How an exploring robot picks a move. Nothing here can see the maze, or where the robot really is.
 part proofs/lookout
 
-import ./atlas { Tallies }
 import ./evidence { Thresholds, convinces }
 import ./grid { Move, Offset, Square }
 import ./robot { Robot }
+import ./tallies { Tallies }
 
 // A wall with a lower score is worth another look, since two bad readings can hide a corridor.
 const sure_wall_score = 5

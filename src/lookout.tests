@@ -1,5 +1,6 @@
 import random
 import ./evidence { Tally }
+import ./tallies { Tallies }
 
 // The move that's picked at @, which is free like a dot, or at !, which is a sure wall like #. A
 // digit is a wall with that score, and ? is unseen.

@@ -3,10 +3,12 @@
 // A robot keeps announcing which maps it has, and whoever hears it answers with those that it
 // lacks. So nothing needs acknowledging: the next announcement makes up for a lost message or a
 // crash.
-import ./atlas { Atlas, Summary, Tallies }
+import ./atlas { Atlas }
 import ./evidence { Reading }
 import ./grid { Offset, Square }
 import ./local_map { LocalMap, MapId, Observation, votes_from }
+import ./summary { Summary }
+import ./tallies { Tallies }
 
 // A local map takes no more scans once it has this many observations, which keeps messages small.
 const full_map_size = 72
@@ -252,7 +254,7 @@ pub fn Robot.announcement(self) -> Message {
   claim never panics
   claim result is :summary(summary) and summary.value.describes(@atlas)
 
-  :summary(Frozen.of(@atlas.summary()))
+  :summary(Frozen.of(Summary.of(@atlas)))
 }
 
 // Returns the maps to send back.
@@ -344,6 +346,6 @@ fn Robot.answer(self, summary: Summary) -> List<Frozen<LocalMap>> {
 // One answer has every map that would be news to the robot that asked.
 pub proof fn answer_is_complete(asker: Robot, peer: Robot) {
   claim every map in peer.atlas.maps.values() {
-    if asker.atlas.is_news(map.value) { peer.answer(asker.atlas.summary()).has(map) }
+    if asker.atlas.is_news(map.value) { peer.answer(Summary.of(asker.atlas)).has(map) }
   }
 }

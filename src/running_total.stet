@@ -1,9 +1,9 @@
 // Tallies that are kept for a robot that wants them on every tick, and the copies of maps that have
 // come and gone since. Those are only listed until the next time, so hearing a map adds nothing up.
-import ./atlas { Tallies }
 import ./evidence { Reading }
 import ./grid { Square }
 import ./local_map { LocalMap }
+import ./tallies { Tallies }
 
 pub data RunningTotal {
   tallies: Tallies,

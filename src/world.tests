@@ -1,5 +1,4 @@
 import random { Rng }
-import ./atlas { Tallies }
 import ./body { Leg }
 import ./evidence { Reading, Tally }
 import ./grid { Move }
@@ -7,6 +6,7 @@ import ./helpers { look, names, wait, world_of }
 import ./local_map { MapId }
 import ./lookout { View }
 import ./radio { Conditions }
+import ./tallies { Tallies }
 import ./team
 
 const rows = [".....", ".#.#.", "...#."]
