@@ -13,7 +13,7 @@ pub type Atlas {
   // The latest correction heard for each map that has had any. This outlasts a crash even if the
   // map doesn't, or a late message could put retracted evidence back.
   pub readonly corrections_heard: Map<MapId, Size> = Map(),
-  total: RunningTotal? = none,
+  total: RunningTotal = RunningTotal.not_kept(),
 }
   // No local map is held twice, since each is filed under its own id.
   claim every id, map in @maps { map.id == id }
@@ -26,9 +26,9 @@ pub type Atlas {
 
   // A running total has exactly the evidence that's held, so no echo adds to it, and no correction
   // or crash leaves anything behind in it.
-  claim if @total is some(total) {
+  claim if @total.is_kept {
     every square: Square, reading: Reading {
-      total.votes(square, reading) == @votes(square, reading)
+      @total.votes(square, reading) == @votes(square, reading)
     }
   }
 
@@ -83,15 +83,8 @@ pub fn Atlas.merge(edit self, map: Frozen<LocalMap>) -> Bool {
 
   if not @is_news(map.value) { return false }
   if map.corrections > 0 { @corrections_heard[map.id] = map.corrections }
-  if edit @total is some(total) {
-    if @maps.get(map.id) is some(held) { total.lost.push(held) }
-    total.gained.push(map)
-
-    // If it has gone unused for this long, starting again is quicker than catching up.
-    if total.gained.size > @maps.size { @total = none }
-  }
-
-  @maps[map.id] = map
+  @total.gain(map, maps_held: @maps.size)
+  if @maps.put(map.id, map) is some(replaced) { @total.lose(replaced) }
   true
 }
 
@@ -111,7 +104,7 @@ pub fn Atlas.retract(edit self, id: MapId, corrections: Size) {
   }
 
   if corrections <= @latest_correction(id) { return }
-  if @maps.swap_remove(id) is some(held) and edit @total is some(total) { total.lost.push(held) }
+  if @maps.swap_remove(id) is some(held) { @total.lose(held) }
   @corrections_heard[id] = corrections
 }
 
@@ -143,7 +136,7 @@ pub fn Atlas.keep_only(edit self, author: Str) {
   }
 
   @maps.retain((id, _) => id.author == author)
-  @total = none
+  @total = RunningTotal.not_kept()
 }
 
 pub fn Atlas.version_of(self, id: MapId) -> Version? {
@@ -179,9 +172,6 @@ pub fn Atlas.running_tallies(edit self) -> Tallies {
     result.votes(square, reading) == @votes(square, reading)
   }
 
-  var total = @total.take() else RunningTotal { tallies: @tallies() }
-  total.catch_up()
-  tallies = copy total.tallies
-  @total = total
-  tallies
+  if not @total.is_kept { @total = RunningTotal.starting_from(@tallies()) }
+  @total.catch_up()
 }

@@ -45,7 +45,7 @@ test "a dropped map can be learned again, but not at its retracted position" {
 
 test "a running total is only kept while it's being used" {
   var atlas = atlas_of([map_by("ada")]), map = map_by("ada")
-  expect atlas.total is none
+  expect not atlas.total.is_kept
 
   is_used = each(false, true)
   _ = atlas.running_tallies()
@@ -55,6 +55,6 @@ test "a running total is only kept while it's being used" {
     _ = atlas.merge(Frozen.of(map))
   }
 
-  expect (atlas.total is not none) == is_used
+  expect atlas.total.is_kept == is_used
   expect atlas.running_tallies().at(column(1)) == Tally { blocked: 6 }
 }
