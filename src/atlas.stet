@@ -145,17 +145,16 @@ pub fn Atlas.version_of(self, id: MapId) -> Version? {
 
 pub fn Atlas.tallies(self) -> Tallies {
   // Each observation is counted exactly once, on the square where its map now puts it.
-  claim every square: Square {
-    result.at(square).blocked == @votes(square, :blocked)
-      and result.at(square).free == @votes(square, :free)
+  claim every square: Square, reading: Reading {
+    result.votes(square, reading) == @votes(square, reading)
   }
 
   var tallies = Tallies {}
   maps = @maps.values()
   for done, map in maps {
-    invariant every square: Square {
-      tallies.at(square).blocked == maps[..done].sum(added => added.value.votes(square, :blocked))
-        and tallies.at(square).free == maps[..done].sum(added => added.value.votes(square, :free))
+    invariant every square: Square, reading: Reading {
+      tallies.votes(square, reading)
+        == maps[..done].sum(added => added.value.votes(square, reading))
     }
 
     tallies.add(map.value)

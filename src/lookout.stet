@@ -1,7 +1,7 @@
 // How an exploring robot picks a move. Nothing here can see the maze, or where the robot really is.
 part proofs/lookout
 
-import ./evidence { Thresholds, convinces }
+import ./evidence { Reading, Thresholds, convinces }
 import ./grid { Move, Offset, Square }
 import ./robot { Robot }
 import ./tallies { Tallies }
@@ -22,9 +22,8 @@ pub data View { tallies: Tallies, thresholds: Thresholds, position: Square }
 pub spec fn View.is_of(self, robot: Robot, thresholds: Thresholds) -> Bool {
   (@position.x, @position.y) == robot.whereabouts()
     and @thresholds == thresholds
-    and every square: Square {
-      @tallies.at(square).blocked == robot.atlas.votes(square, :blocked)
-        and @tallies.at(square).free == robot.atlas.votes(square, :free)
+    and every square: Square, reading: Reading {
+      @tallies.votes(square, reading) == robot.atlas.votes(square, reading)
     }
 }
 
@@ -44,15 +43,15 @@ fn preferences(robot_index: Size) -> List<Move> {
 }
 
 spec fn View.shows_free(self, square: Square) -> Bool {
-  convinces(@tallies.at(square).free, @tallies.at(square).blocked, @thresholds)
+  convinces(@tallies.votes(square, :free), @tallies.votes(square, :blocked), @thresholds)
 }
 
 spec fn View.shows_doubt(self, square: Square, doubt: Doubt) -> Bool {
-  tally = @tallies.at(square)
-  shows_blocked = convinces(tally.blocked, tally.free, @thresholds)
+  (blocked, free) = (@tallies.votes(square, :blocked), @tallies.votes(square, :free))
+  shows_blocked = convinces(blocked, free, @thresholds)
   match doubt {
     :uncertain => not shows_blocked and not @shows_free(square)
-    :doubtful_wall => shows_blocked and tally.blocked - tally.free < 5
+    :doubtful_wall => shows_blocked and blocked - free < 5
   }
 }
 
