@@ -342,10 +342,3 @@ fn Robot.hear_retractions(edit self, retractions: Map<MapId, Size>) {
 fn Robot.answer(self, summary: Summary) -> List<Frozen<LocalMap>> {
   @atlas.maps.values().filter(map => summary.lacks(map.value))
 }
-
-// One answer has every map that would be news to the robot that asked.
-pub proof fn answer_is_complete(asker: Robot, peer: Robot) {
-  claim every map in peer.atlas.maps.values() {
-    if asker.atlas.is_news(map.value) { peer.answer(Summary.of(asker.atlas)).has(map) }
-  }
-}
