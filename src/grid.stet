@@ -10,6 +10,10 @@ pub Square is Shown {
   fn text(self) -> Text { "({@x}, {@y})" }
 }
 
+// Claims give a place as a plain x and y if it may be a sum, such as where a robot has got to.
+// Their arithmetic is exact, so the sum needn't fit in a Square.
+pub spec fn Square.coordinates(self) -> (Int, Int) { (@x, @y) }
+
 pub fn Square.plus(self, offset: Offset) -> Square {
   Square { x: @x + offset.east, y: @y + offset.south }
 }

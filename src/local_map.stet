@@ -31,7 +31,7 @@ pub fn LocalMap.extended(self, scan: [Observation]) -> LocalMap {
   claim scan.is_empty() or result.version() > @version()
   claim every square: Square, reading: Reading {
     result.votes(square, reading)
-      == @votes(square, reading) + votes_from(scan, @position, square, reading)
+      == @votes(square, reading) + votes_from(scan, @position.coordinates(), square, reading)
   }
 
   LocalMap { ..self, observations: @observations + scan }
@@ -43,20 +43,21 @@ pub fn LocalMap.corrected(self, position: Square) -> LocalMap {
   LocalMap { ..self, position, corrections: @corrections + 1 }
 }
 
-// How many of the observations give this reading for this square, if their map is at `position`.
+// How many of the observations give this reading for this square, if their offsets are from
+// `origin`. That's a map's position, or for a scan, where the robot thinks it is.
 pub spec fn votes_from(
   observations: [Observation],
-  position: Square,
+  origin: (Int, Int),
   square: Square,
   reading: Reading,
 ) -> Int {
   observations.count(
     seen => seen.reading == reading
-      and position.x + seen.offset.east == square.x
-      and position.y + seen.offset.south == square.y
+      and origin.0 + seen.offset.east == square.x
+      and origin.1 + seen.offset.south == square.y
   )
 }
 
 pub spec fn LocalMap.votes(self, square: Square, reading: Reading) -> Int {
-  votes_from(@observations, @position, square, reading)
+  votes_from(@observations, @position.coordinates(), square, reading)
 }

@@ -20,7 +20,7 @@ pub data View { tallies: Tallies, thresholds: Thresholds, position: Square }
 // Whether it has just the evidence that the robot holds now, so nothing that's retracted can
 // linger.
 pub spec fn View.is_of(self, robot: Robot, thresholds: Thresholds) -> Bool {
-  (@position.x, @position.y) == robot.whereabouts()
+  @position.coordinates() == robot.whereabouts()
     and @thresholds == thresholds
     and every square: Square, reading: Reading {
       @tallies.votes(square, reading) == robot.atlas.votes(square, reading)

@@ -100,7 +100,7 @@ fn Robot.current_map(self) -> Frozen<LocalMap> {
 }
 
 pub fn Robot.believed_position(self) -> Square {
-  claim (result.x, result.y) == @whereabouts()
+  claim result.coordinates() == @whereabouts()
 
   @current_map().position.plus(@traveled)
 }
@@ -108,7 +108,7 @@ pub fn Robot.believed_position(self) -> Square {
 pub fn Robot.running_tallies(edit self) -> Tallies { @atlas.running_tallies() }
 
 fn Robot.begin_map(edit self, position: Square) {
-  claim @whereabouts() == (position.x, position.y)
+  claim @whereabouts() == position.coordinates()
   claim every square: Square, reading: Reading {
     @atlas.votes(square, reading) == (old @atlas).votes(square, reading)
   }
@@ -142,9 +142,8 @@ pub fn Robot.lose_track(edit self) {
 pub fn Robot.record(edit self, scan: [Observation]) {
   // Each observation adds one vote, on the square that the robot thinks it saw.
   claim every square: Square, reading: Reading {
-    (x, y) = (old self).whereabouts()
-    @atlas.votes(square, reading)
-      == (old @atlas).votes(square, reading) + sightings(scan, x, y, square, reading)
+    added = votes_from(scan, (old self).whereabouts(), square, reading)
+    @atlas.votes(square, reading) == (old @atlas).votes(square, reading) + added
   }
 
   // The scan goes once on the end of one map, and all that was recorded before stays.
@@ -162,26 +161,10 @@ pub fn Robot.record(edit self, scan: [Observation]) {
   @extend_map(scan)
 }
 
-// How many observations in a scan give this reading for this square, if it was made from x and y.
-pub spec fn sightings(
-  scan: [Observation],
-  x: Int,
-  y: Int,
-  square: Square,
-  reading: Reading,
-) -> Int {
-  scan.count(
-    seen => seen.reading == reading
-      and x + seen.offset.east == square.x
-      and y + seen.offset.south == square.y
-  )
-}
-
 fn Robot.extend_map(edit self, scan: [Observation]) {
   claim every square: Square, reading: Reading {
-    (x, y) = (old self).whereabouts()
-    @atlas.votes(square, reading)
-      == (old @atlas).votes(square, reading) + sightings(scan, x, y, square, reading)
+    added = votes_from(scan, (old self).whereabouts(), square, reading)
+    @atlas.votes(square, reading) == (old @atlas).votes(square, reading) + added
   }
 
   map = @current_map()
@@ -197,8 +180,8 @@ fn shifted(scan: [Observation], offset: Offset) -> List<Observation> {
   }
 
   claim every origin: Square, square: Square, reading: Reading {
-    votes_from(result, origin, square, reading)
-      == sightings(scan, origin.x + offset.east, origin.y + offset.south, square, reading)
+    votes_from(result, origin.coordinates(), square, reading)
+      == votes_from(scan, (origin.x + offset.east, origin.y + offset.south), square, reading)
   }
 
   scan.map(seen => Observation { ..seen, offset: seen.offset.plus(offset) })
@@ -213,8 +196,8 @@ pub fn Robot.correct(edit self, number: Int, position: Square) -> Correction? {
   // All of the map's evidence leaves the old squares for the new ones, and nothing else moves.
   claim if (old @atlas).maps.get(@own_id(number)) is some(misplaced) {
     every square: Square, reading: Reading {
-      retracted = votes_from(misplaced.observations, misplaced.position, square, reading)
-      added = votes_from(misplaced.observations, position, square, reading)
+      retracted = misplaced.value.votes(square, reading)
+      added = votes_from(misplaced.observations, position.coordinates(), square, reading)
       @atlas.votes(square, reading) == (old @atlas).votes(square, reading) - retracted + added
     }
   }

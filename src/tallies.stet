@@ -21,7 +21,7 @@ pub fn Tallies.add(edit self, map: LocalMap) {
 
   for done, seen in map.observations {
     invariant every square: Square, reading: Reading {
-      added = votes_from(map.observations[..done], map.position, square, reading)
+      added = votes_from(map.observations[..done], map.position.coordinates(), square, reading)
       @votes(square, reading) == (old self).votes(square, reading) + added
     }
 
@@ -37,7 +37,7 @@ pub fn Tallies.subtract(edit self, map: LocalMap) {
 
   for done, seen in map.observations {
     invariant every square: Square, reading: Reading {
-      taken = votes_from(map.observations[..done], map.position, square, reading)
+      taken = votes_from(map.observations[..done], map.position.coordinates(), square, reading)
       @votes(square, reading) == (old self).votes(square, reading) - taken
     }
 
