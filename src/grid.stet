@@ -27,6 +27,20 @@ pub fn Square.distance_to(self, other: Square) -> Int {
   (@x - other.x).abs() + (@y - other.y).abs()
 }
 
+// What a scan covers: the robot's square and the eight around it, row by row. The sensor draws its
+// noise in this order, so another order would change every noisy run.
+pub const scan_offsets = [
+  Offset { east: -1, south: -1 },
+  Offset { south: -1 },
+  Offset { east: 1, south: -1 },
+  Offset { east: -1 },
+  Offset {},
+  Offset { east: 1 },
+  Offset { east: -1, south: 1 },
+  Offset { south: 1 },
+  Offset { east: 1, south: 1 },
+]
+
 pub table Move | letter: Str | step: Offset {
   north        | "N"         | Offset { south: -1 }
   east         | "E"         | Offset { east: 1 }

@@ -2,7 +2,7 @@
 part proofs/lookout
 
 import ./evidence { Reading, Thresholds, convinces }
-import ./grid { Move, Offset, Square }
+import ./grid { Move, Square, scan_offsets }
 import ./robot { Robot }
 import ./tallies { Tallies }
 
@@ -106,13 +106,7 @@ fn View.has_doubt(self, square: Square, doubt: Doubt) -> Bool {
 fn View.is_lookout(self, square: Square, doubt: Doubt) -> Bool {
   claim result == @overlooks(square, doubt)
 
-  for south in -1..2 {
-    for east in -1..2 {
-      if @has_doubt(square.plus(Offset { east, south }), doubt) { return true }
-    }
-  }
-
-  false
+  scan_offsets.any(offset => @has_doubt(square.plus(offset), doubt))
 }
 
 // A square, and how the robot would set out for it.

@@ -1,7 +1,7 @@
 // The real floor, and the noisy sensor through which robots see it.
 import random { Rng }
 import ./chance { Percent, happens }
-import ./grid { Offset, Square }
+import ./grid { Square, scan_offsets }
 import ./local_map { Observation }
 
 // Every square that isn't listed as free is blocked, including those beyond the edge.
@@ -24,12 +24,9 @@ pub fn Maze.contains(self, square: Square) -> Bool {
 // Reads a square and the eight around it. Each reading is wrong with a chance of `noise`.
 pub fn Maze.scan(self, center: Square, noise: Percent, edit rng: Rng) -> List<Observation> {
   var scan = List<Observation>()
-  for south in -1..=1 {
-    for east in -1..=1 {
-      offset = Offset { east, south }
-      looks_free = @free.has(center.plus(offset)) != happens(edit rng, noise)
-      scan.push(Observation { offset, reading: if looks_free { :free } else { :blocked } })
-    }
+  for offset in scan_offsets {
+    looks_free = @free.has(center.plus(offset)) != happens(edit rng, noise)
+    scan.push(Observation { offset, reading: if looks_free { :free } else { :blocked } })
   }
 
   scan

@@ -5,13 +5,16 @@
 // crash.
 import ./atlas { Atlas }
 import ./evidence { Reading }
-import ./grid { Offset, Square }
+import ./grid { Offset, Square, scan_offsets }
 import ./local_map { LocalMap, MapId, Observation, votes_from }
 import ./summary { Summary }
 import ./tallies { Tallies }
 
-// A local map takes no more scans once it has this many observations, which keeps messages small.
-const full_map_size = 72
+// A local map takes no more scans than this, which keeps messages small.
+const scans_per_map = 8
+
+// A map doesn't count its scans, so it's full once it has as many observations as they would make.
+const full_map_size = scans_per_map * scan_offsets.size
 
 pub type Message = summary(Frozen<Summary>) | map(Frozen<LocalMap>)
 
