@@ -1,4 +1,4 @@
-// Why the search for a lookout misses no path.
+// Why the search for a lookout misses no path, and why its first step is onto a free square.
 part of lookout
 
 spec fn Way.cost_after(self, move: Move, robot_index: Int) -> Int {
@@ -60,6 +60,9 @@ proof fn nothing_is_missed(
   }
 }
 
+// `has_path` is defined by a path's last step, so it takes an induction to say anything of its
+// first. `pick_move` needs this for its claim that a robot only steps onto a free square. It never
+// calls it: the `about` line has the prover apply it wherever a proof mentions both of those calls.
 proof fn first_step_is_free(view: View, first: Move, steps: Int, to: Square, next: Square) {
   require view.has_path(first, steps, to), is_step(view.position, first, next)
 
