@@ -1,10 +1,10 @@
-// Carries out a script's commands, and says what happened.
+// Carries out a script's commands, and reports what happened. notice.stet has the wording.
 import ./drawing
 import ./evidence { Thresholds }
+import ./grid { Square }
+import ./notice { Notice }
 import ./reports
-import ./robot { Correction, Robot }
 import ./script { Adjustment, Command, Mistake }
-import ./stretch { Ending }
 import ./world { World }
 
 type Session { world: World, thresholds: Thresholds = Thresholds {} }
@@ -33,58 +33,42 @@ fn Session.perform(edit self, command: Command, print: fn(Str), flush: fn()) {
     :set(adjustment) => @adjust(adjustment)
     :carry(name, to) => {
       @world.carry(name, to)
-      believed = @world.body(name).robot.believed_position()
-      print(@event("{name} is carried to {to}, and thinks it's at {believed}"))
+      @say(:carried(name, to, @world.body(name).robot.believed_position()), print)
     }
-    :locate(name) => {
-      corrections = @world.locate(name)
-      if corrections.is_empty() { print(@event("{name} finds all its maps in place")) }
-      for correction in corrections { print(@event(describe(correction))) }
-    }
-    :correct(name, number, to) => {
-      correction = @world.correct(name, number, to)
-      print(@event(describe(correction)))
-      robot = @world.body(name).robot
-      if number != robot.map_count { print(@event(describe_unmoved(robot))) }
-    }
+    :locate(name) => @locate(name, print)
+    :correct(name, number, to) => @correct(name, number, to, print)
     :crash(name) => {
       @world.crash(name)
-      print(@event("{name} crashes, and loses its peers' maps"))
+      @say(:crashed(name), print)
     }
     :restart(name) => {
       @world.restart(name)
-      print(@event("{name} restarts"))
+      @say(:restarted(name), print)
     }
     :cut(a, b) => {
       @world.cut(a, b)
-      print(@event("the link between {a} and {b} is cut"))
+      @say(:link_cut(a, b), print)
     }
     :join(a, b) => {
       @world.join(a, b)
-      print(@event("the link between {a} and {b} is joined"))
+      @say(:link_joined(a, b), print)
     }
     :repeat(sender, receiver) => {
       repeated = @world.repeat(sender, receiver)
-      messages = repeated.maps.with_noun("message", "messages")
-      print(@event("{sender} repeats {messages} to {receiver}, {repeated.news} of them news"))
+      @say(:repeated(sender, receiver, repeated), print)
     }
-    :draw(caption) => print_block(@heading(caption), drawing.draw(@world, @thresholds), print)
-    :score(square) => {
-      print_block(@event("square {square}"), reports.scores(@world, square, @thresholds), print)
-    }
-    :maps(name) => {
-      print_block(@event("{name} holds"), reports.holdings(@world.body(name).robot), print)
-    }
-    :team_draw(caption) => {
-      print_block(@heading(caption), drawing.draw_team(@world, @thresholds), print)
-    }
-    :team_score(square) => {
-      print_block(@event("square {square}"), reports.team_score(@world, square, @thresholds), print)
-    }
+    :draw(caption) => @show(:drawing(caption), drawing.draw(@world, @thresholds), print)
+    :score(square) => @show(:scores(square), reports.scores(@world, square, @thresholds), print)
+    :maps(name) => @show(:holdings(name), reports.holdings(@world.body(name).robot), print)
+    :team_draw(caption) => @show(:drawing(caption), drawing.draw_team(@world, @thresholds), print)
+    :team_score(square) =>
+      @show(:scores(square), reports.team_score(@world, square, @thresholds), print)
   }
 }
 
 fn Session.run(edit self, ticks: Size?, print: fn(Str), flush: fn()) {
+  // A run may be long, and be stopped, so what earlier commands printed goes out before it begins.
+  // Flushing each line instead would slow large drawings.
   flush()
   match ticks {
     none => while @world.is_anyone_driving() { @tick(print, flush) }
@@ -94,8 +78,28 @@ fn Session.run(edit self, ticks: Size?, print: fn(Str), flush: fn()) {
 
 fn Session.tick(edit self, print: fn(Str), flush: fn()) {
   for (name, ending) in @world.tick(@thresholds) {
-    print(@event(describe_ending(name, ending)))
+    @say(:stretch_ended(name, ending), print)
+
+    // This is the only line that's printed during a run. Flushing on every tick instead would slow
+    // the many that print nothing.
     flush()
+  }
+}
+
+fn Session.locate(edit self, name: Str, print: fn(Str)) {
+  corrections = @world.locate(name)
+  if corrections.is_empty() { @say(:all_in_place(name), print) }
+  for correction in corrections { @say(:map_moved(correction), print) }
+}
+
+fn Session.correct(edit self, name: Str, number: Int, to: Square, print: fn(Str)) {
+  correction = @world.correct(name, number, to)
+  @say(:map_moved(correction), print)
+
+  // A robot only moves with its latest map.
+  robot = @world.body(name).robot
+  if number != robot.map_count {
+    @say(:robot_unmoved(name, robot.believed_position(), robot.map_count), print)
   }
 }
 
@@ -111,35 +115,11 @@ fn Session.adjust(edit self, adjustment: Adjustment) {
   }
 }
 
-fn Session.event(self, what: Str) -> Text { "tick {@world.radio.now}: {what}" }
+fn Session.say(self, notice: Notice, print: fn(Str)) { print(notice.line(@world.radio.now)) }
 
-fn Session.heading(self, caption: Str) -> Text {
-  title = if caption.is_empty() { "the maps" } else { caption }
-  @event("{title}   ({drawing.legend()})")
-}
-
-fn describe(correction: Correction) -> Text {
-  Correction { id, from, to } = correction
-  "{id.author} moves its map {id.number} from {from} to {to}"
-}
-
-fn describe_unmoved(robot: Robot) -> Text {
-  believed = robot.believed_position()
-  "{robot.name} still thinks it's at {believed}, since its latest map is {robot.map_count}"
-}
-
-fn describe_ending(name: Str, ending: Ending) -> Text {
-  (what, moves) = match ending {
-    :out_of_moves(made) => ("stops exploring", made)
-    :no_lookout(made) => ("finds nothing more to explore", made)
-  }
-
-  noun = if moves == 1 { "move" } else { "moves" }
-  "{name} {what}, after {moves} {noun}"
-}
-
-fn print_block(heading: Str, lines: [Text], print: fn(Str)) {
-  print(heading)
+// Prints a drawing or a table, with a blank line after it.
+fn Session.show(self, heading: Notice, lines: [Text], print: fn(Str)) {
+  @say(heading, print)
   for line in lines { print(line) }
   print("")
 }
