@@ -37,8 +37,6 @@ These are the rules that a user would notice, and that neither SPEC.md nor READM
 - A stretch that has ended never reopens, and a stretch of 0 moves adds nothing.
 
 **Maps**
-- A map's position is the square where the robot thought it was when it began the map. A map that's
-  begun by a carry or a restart may stay empty.
 - A position has no heading. Robots have a compass, so a correction slides a map and never turns it.
 - The script says when a robot discovers that it was misplaced, since robots don't match scans
   themselves. `correct` only takes a position inside the maze.
