@@ -190,7 +190,8 @@ There's no limit on the size of a run, but its cost grows quickly:
 - A long `delay` costs memory.
 - Exploring costs what as many written moves do, plus a search for the nearest lookout on each move.
 
-These runs followed written routes:
+The times below are only a guide, since a slower machine can take three or four times as long. These
+runs followed written routes:
 
 | Robots | Moves for each | Setting | Cost |
 |-:|-:|-|-|
